@@ -1,0 +1,17 @@
+# Notes
+
+## Open questions about the spec
+- **What does "room for more words" measure?** Taken to be what the Kraft-McMillan inequality leaves: 1 minus the sum of `alphabet_size ^ -length` over the words. That limits how many words could be added, but doesn't say that a given word is safe to add. The caller states the alphabet's size, since a table may not use every symbol.
+- **Is lookahead counted in symbols or in words?** Taken to be symbols past the end of a word, since that's what a streaming decoder waits for. Textbooks often count words.
+
+## Rules that must always hold
+1. If my code is called sound, no message can be read in two ways.
+2. If my code is called ambiguous, I get two different word sequences that spell the same string.
+3. No ambiguous string is shorter than the one I'm given.
+4. The decoder releases a word only when no continuation could change it.
+5. A message decodes to exactly the words that spelled it, and a stream that no words spell is refused.
+6. The decoder never needs more lookahead than I was told, and a code with no bound is labeled that way.
+7. The room that I'm told of is exact, however long the words are.
+
+## Other rules
+- The same table, in the same order, always gives the same ambiguous string, even if several are equally short.

@@ -1,0 +1,3 @@
+# codewords
+
+A Stet package that decides whether a table of codewords can always be decoded in one way.
