@@ -1,0 +1,110 @@
+// The Sardinas-Patterson method, run as a shortest-path search.
+//
+// Two rival readings begin with different words. One of them, the leader, has spelled more than the
+// other, the trailer, and the symbols that it's ahead by are the leftover. The trailer takes any
+// word that overlaps the leftover, which leaves a new one. The code is ambiguous exactly if a word
+// can use up a leftover with nothing to spare. Every leftover is the ending of a word, so the
+// search ends.
+
+import ./trie { Trie }
+
+// The trailer of one rivalry takes a word.
+pub data Move { rivalry: Size, word: Size }
+
+// The shortest known way for two readings to have this leftover. `length` is the number of symbols
+// that the leader has spelled. In an opening, the leader has one word and the trailer has none, so
+// there's no last move.
+pub data Rivalry<T: Key + Copy + Owned> { leftover: [T], length: Size, last_move: Move? }
+
+// The first rivalries are the openings, one for each word and in the same order. `ids` finds the
+// others by their leftovers.
+type Search<T: Key + Copy + Owned> {
+  rivalries: List<Rivalry<T>>,
+  ids: Map<[T], Size>,
+  queue: Heap<Queued>,
+}
+
+type Queued { length: Size, rivalry: Size }
+
+// Either a move makes two readings tie, or the rivalries are all that there can be.
+pub data Outcome<T: Key + Copy + Owned> { rivalries: List<Rivalry<T>>, tie: Move? }
+
+// Follows leftovers from the shortest string up, so the first tie is for a shortest ambiguous
+// string.
+pub fn follow_leftovers<T: Key + Copy + Owned>(words: [List<T>], trie: Trie<T>) -> Outcome<T> {
+  from words
+  require words.all(word => word.size > 0)
+
+  var search = Search<T>.new(words)
+  while search.queue.pop(is_shorter) is some(next) {
+    // A shorter way to this rivalry was found after it was queued.
+    if next.length != search.rivalries[next.rivalry].length { continue }
+    if search.try_moves(words, trie, next.rivalry) is some(tie) {
+      return Outcome { rivalries: take search.rivalries, tie }
+    }
+  }
+
+  Outcome { rivalries: take search.rivalries, tie: none }
+}
+
+fn is_shorter(a: Queued, b: Queued) -> Bool { a.length < b.length }
+
+fn Search.new(words: [List<T>]) -> Search<T> {
+  var search = Search<T> { rivalries: [], ids: Map(), queue: Heap() }
+  for id, word in words {
+    search.rivalries.push(Rivalry { leftover: word, length: word.size, last_move: none })
+    search.queue.push(Queued { length: word.size, rivalry: id }, is_shorter)
+  }
+
+  search
+}
+
+// Records where each of a rivalry's moves leads, but stops at one that ties, and returns it.
+fn Search.try_moves(edit self, words: [List<T>], trie: Trie<T>, id: Size) -> Move? {
+  from words
+
+  Rivalry { leftover, length, .. } = @rivalries[id]
+  for word in trie.overlapping_words(leftover) {
+    // In an opening, the leader's own word would give the same reading and not a rival.
+    if word == id { continue }
+    move = Move { rivalry: id, word }
+    symbols = words[word]
+    if symbols.size == leftover.size { return move }
+    @reach(Rivalry {
+      leftover: leftover_after(leftover, symbols),
+      length: length + max(symbols.size - leftover.size, 0),
+      last_move: move,
+    })
+  }
+
+  none
+}
+
+// Returns what the longer of a leftover and an overlapping word has beyond the shorter.
+fn leftover_after<T: Key + Copy + Owned>(leftover: [T], word: [T]) -> [T] {
+  if word.size < leftover.size { leftover[word.size..] } else { word[leftover.size..] }
+}
+
+// Queues a rivalry, unless its leftover has been reached by a string that's no longer.
+fn Search.reach(edit self, take rivalry: Rivalry<T>) {
+  id = @ids.get_or_insert(rivalry.leftover, @rivalries.size)
+  is_new = id == @rivalries.size
+  if not is_new and @rivalries[id].length <= rivalry.length { return }
+  @queue.push(Queued { length: rivalry.length, rivalry: id }, is_shorter)
+  if is_new { @rivalries.push(rivalry) } else { @rivalries[id] = rivalry }
+}
+
+// Returns the two readings that a move ties, by retracing the moves back to their opening.
+pub fn Outcome.tied_readings(self, words: [List<T>], tie: Move) -> (List<Size>, List<Size>) {
+  var leader = List<Size>(), trailer: List<Size> = [tie.word], id = tie.rivalry
+  while @rivalries[id].last_move is some(move) {
+    id = move.rivalry
+
+    // A word that's longer than the leftover put the trailer in the lead.
+    if words[move.word].size > @rivalries[id].leftover.size { swap(edit leader, edit trailer) }
+    trailer.push(move.word)
+  }
+
+  leader.push(id)
+  (leader.reversed(), trailer.reversed())
+}
