@@ -5,10 +5,19 @@
 
 pub module
 
+import ./src/lookahead
 import ./src/search { follow_leftovers }
 import ./src/trie { Trie }
 
-pub type Verdict<T: Key + Copy + Owned> = sound | ambiguous(Ambiguity<T>)
+pub type Verdict<T: Key + Copy + Owned> = sound(Code<T>) | ambiguous(Ambiguity<T>)
+
+// A table that `check` has found sound.
+pub type Code<T: Key + Copy + Owned> {
+  pub readonly words: List<List<T>>,
+  pub readonly lookahead: Lookahead,
+}
+
+pub type Lookahead = lookahead.Lookahead
 
 // A shortest string that can be read in two ways, and two different sequences of words that spell
 // it. `first` is the one that begins with the earlier word of the table.
@@ -27,7 +36,9 @@ pub fn check<T: Key + Copy + Owned>(words: [List<T>]) -> Verdict<T> {
 
   trie = Trie<T>.new(words)
   outcome = follow_leftovers(words, trie)
-  tie = outcome.tie else return :sound
+  tie = outcome.tie
+    else return :sound(Code { words, lookahead: lookahead.measure(words, trie, outcome) })
+
   (one, other) = outcome.tied_readings(words, tie)
   (first, second) = if one[0] < other[0] { (one, other) } else { (other, one) }
   :ambiguous(Ambiguity { symbols: encode(words, first), first, second })

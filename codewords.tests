@@ -31,3 +31,24 @@ test "symbols that are texts aren't run together" {
   phrases: List<List<Text>> = [["a", "b"], ["ab"]]
   expect check(phrases) is not :ambiguous(_)
 }
+
+fn code_of(texts: [Str]) -> Code<Char> {
+  :sound(code) = check(from_texts(texts)) else panic("the test's code is ambiguous")
+  code
+}
+
+fn lookahead_of(texts: [Str]) -> Lookahead { code_of(texts).lookahead }
+
+test lookahead_of {
+  []                            => :bounded(0)
+  ["0", "10", "11"]             => :bounded(0)
+  ["0", "01"]                   => :bounded(1)
+  ["a", "aaaab"]                => :bounded(4)
+  ["a", "abcd", "bcx"]          => :bounded(3)
+  ["a", "ab", "bc", "cd", "de"] => :bounded(4)
+  ["0", "01", "11"]             => :unbounded
+  ["a", "ab", "bc", "cb"]       => :unbounded
+}
+
+expect "{Lookahead.bounded(1)}, {Lookahead.bounded(2)}, {Lookahead.unbounded}"
+  == "1 symbol, 2 symbols, unbounded"

@@ -11,6 +11,9 @@ import ./trie { Trie }
 // The trailer of one rivalry takes a word.
 pub data Move { rivalry: Size, word: Size }
 
+// A move, and the rivalry that it leads to.
+pub data Link { move: Move, to: Size }
+
 // The shortest known way for two readings to have this leftover. `length` is the number of symbols
 // that the leader has spelled. In an opening, the leader has one word and the trailer has none, so
 // there's no last move.
@@ -21,13 +24,18 @@ pub data Rivalry<T: Key + Copy + Owned> { leftover: [T], length: Size, last_move
 type Search<T: Key + Copy + Owned> {
   rivalries: List<Rivalry<T>>,
   ids: Map<[T], Size>,
+  links: List<Link>,
   queue: Heap<Queued>,
 }
 
 type Queued { length: Size, rivalry: Size }
 
-// Either a move makes two readings tie, or the rivalries are all that there can be.
-pub data Outcome<T: Key + Copy + Owned> { rivalries: List<Rivalry<T>>, tie: Move? }
+// Either a move makes two readings tie, or the rivalries and links are all that there can be.
+pub data Outcome<T: Key + Copy + Owned> {
+  rivalries: List<Rivalry<T>>,
+  links: List<Link>,
+  tie: Move?,
+}
 
 // Follows leftovers from the shortest string up, so the first tie is for a shortest ambiguous
 // string.
@@ -40,17 +48,17 @@ pub fn follow_leftovers<T: Key + Copy + Owned>(words: [List<T>], trie: Trie<T>) 
     // A shorter way to this rivalry was found after it was queued.
     if next.length != search.rivalries[next.rivalry].length { continue }
     if search.try_moves(words, trie, next.rivalry) is some(tie) {
-      return Outcome { rivalries: take search.rivalries, tie }
+      return Outcome { rivalries: take search.rivalries, links: take search.links, tie }
     }
   }
 
-  Outcome { rivalries: take search.rivalries, tie: none }
+  Outcome { rivalries: take search.rivalries, links: take search.links, tie: none }
 }
 
 fn is_shorter(a: Queued, b: Queued) -> Bool { a.length < b.length }
 
 fn Search.new(words: [List<T>]) -> Search<T> {
-  var search = Search<T> { rivalries: [], ids: Map(), queue: Heap() }
+  var search = Search<T> { rivalries: [], ids: Map(), links: [], queue: Heap() }
   for id, word in words {
     search.rivalries.push(Rivalry { leftover: word, length: word.size, last_move: none })
     search.queue.push(Queued { length: word.size, rivalry: id }, is_shorter)
@@ -70,11 +78,13 @@ fn Search.try_moves(edit self, words: [List<T>], trie: Trie<T>, id: Size) -> Mov
     move = Move { rivalry: id, word }
     symbols = words[word]
     if symbols.size == leftover.size { return move }
-    @reach(Rivalry {
+    to = @reach(Rivalry {
       leftover: leftover_after(leftover, symbols),
       length: length + max(symbols.size - leftover.size, 0),
       last_move: move,
     })
+
+    @links.push(Link { move, to })
   }
 
   none
@@ -85,13 +95,15 @@ fn leftover_after<T: Key + Copy + Owned>(leftover: [T], word: [T]) -> [T] {
   if word.size < leftover.size { leftover[word.size..] } else { word[leftover.size..] }
 }
 
-// Queues a rivalry, unless its leftover has been reached by a string that's no longer.
-fn Search.reach(edit self, take rivalry: Rivalry<T>) {
+// Queues a rivalry, unless its leftover has been reached by a string that's no longer. Returns the
+// id for that leftover.
+fn Search.reach(edit self, take rivalry: Rivalry<T>) -> Size {
   id = @ids.get_or_insert(rivalry.leftover, @rivalries.size)
   is_new = id == @rivalries.size
-  if not is_new and @rivalries[id].length <= rivalry.length { return }
+  if not is_new and @rivalries[id].length <= rivalry.length { return id }
   @queue.push(Queued { length: rivalry.length, rivalry: id }, is_shorter)
   if is_new { @rivalries.push(rivalry) } else { @rivalries[id] = rivalry }
+  id
 }
 
 // Returns the two readings that a move ties, by retracing the moves back to their opening.

@@ -42,3 +42,10 @@ pub fn Trie.overlapping_words(self, symbols: [T]) -> List<Size> {
   found.extend(@nodes[node].continuing)
   found
 }
+
+// Returns the size of the longest prefix that these symbols share with a word.
+pub fn Trie.matching_size(self, symbols: [T]) -> Size {
+  var node = root
+  for at, symbol in symbols { node = @child(node, symbol) else return at }
+  symbols.size
+}

@@ -40,3 +40,39 @@ pub fn shortest_ambiguous_size(words: [Word]) -> Int? {
 
   none
 }
+
+// Returns the most symbols after a sound code's word that it can take for all readings to begin
+// with that word, or none if there's no bound.
+pub fn lookahead(words: [Word]) -> Int? {
+  var most = 0
+  for word in 0..words.size { most = max(most, try lookahead_after(words, word)) }
+  most
+}
+
+fn lookahead_after(words: [Word], word: Size) -> Int? {
+  var start: List<Reading> = [Reading {}]
+  for symbol in words[word] { start = advance(words, start, symbol) }
+
+  var strings: List<List<Reading>> = [start], seen = Set<List<Text>>(), ahead = 0
+  loop {
+    var in_doubt = Map<List<Text>, List<Reading>>()
+    for readings in strings {
+      if 0 < readings.count(reading => reading.words[0] == word) < readings.size {
+        state = readings.map(reading => "{reading.words[0]} {reading.unread}").sorted()
+        _ = seen.add(state)
+        in_doubt[state] = readings
+      }
+    }
+
+    if in_doubt.is_empty() { return ahead }
+
+    // A string that has been in doubt for more steps than there are states has repeated one.
+    if ahead > seen.size { return none }
+    strings.clear()
+    for _, readings in in_doubt {
+      for symbol in Symbol.all { strings.push(advance(words, readings, symbol)) }
+    }
+
+    ahead += 1
+  }
+}

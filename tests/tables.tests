@@ -26,7 +26,7 @@ pub fn small_tables() -> List<List<Word>> {
 // are wholly random seldom overlap for long.
 pub fn random_table(edit rng: random.Rng) -> List<Word> {
   var words = List<Word>()
-  alphabet_size = 2 + rng.below(2)
+  alphabet_size = if rng.below(4) == 0 { 3 } else { 2 }  // Binary words overlap more.
   for _ in 0..2 + rng.below(6) {
     var word = Word()
     if words.size > 0 and rng.below(3) > 0 {
@@ -34,8 +34,10 @@ pub fn random_table(edit rng: random.Rng) -> List<Word> {
       word.extend(earlier[rng.below(2) * rng.below(earlier.size)..])
     }
 
-    for _ in 0..1 + rng.below(4) { word.push(Symbol.all[rng.below(alphabet_size)]) }
-    words.push(word)
+    for _ in 0..1 + rng.below(5) { word.push(Symbol.all[rng.below(alphabet_size)]) }
+
+    // A repeat would end the search early, and the small tables have those.
+    words.push_unique(word)
   }
 
   rng.shuffle(edit words)
