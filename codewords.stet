@@ -5,6 +5,7 @@
 
 pub module
 
+import ./src/decoder
 import ./src/lookahead
 import ./src/search { follow_leftovers }
 import ./src/trie { Trie }
@@ -15,9 +16,12 @@ pub type Verdict<T: Key + Copy + Owned> = sound(Code<T>) | ambiguous(Ambiguity<T
 pub type Code<T: Key + Copy + Owned> {
   pub readonly words: List<List<T>>,
   pub readonly lookahead: Lookahead,
+  trie: Frozen<Trie<T>>,
 }
 
 pub type Lookahead = lookahead.Lookahead
+pub type Decoder<T: Key + Copy + Owned> = decoder.Decoder<T>
+pub type DecodeError = decoder.DecodeError
 
 // A shortest string that can be read in two ways, and two different sequences of words that spell
 // it. `first` is the one that begins with the earlier word of the table.
@@ -36,12 +40,26 @@ pub fn check<T: Key + Copy + Owned>(words: [List<T>]) -> Verdict<T> {
 
   trie = Trie<T>.new(words)
   outcome = follow_leftovers(words, trie)
-  tie = outcome.tie
-    else return :sound(Code { words, lookahead: lookahead.measure(words, trie, outcome) })
+  tie = outcome.tie else return :sound(Code {
+    words,
+    lookahead: lookahead.measure(words, trie, outcome),
+    trie: Frozen.of(trie),
+  })
 
   (one, other) = outcome.tied_readings(words, tie)
   (first, second) = if one[0] < other[0] { (one, other) } else { (other, one) }
   :ambiguous(Ambiguity { symbols: encode(words, first), first, second })
+}
+
+// Returns a decoder for a stream. It shares the code's tables, so it's cheap to make, and may
+// outlive the code.
+pub fn Code.decoder(self) -> Decoder<T> { decoder.for_sound_code(@trie) }
+
+// Returns the words of a whole message.
+pub fn Code.decode(self, symbols: [T]) -> List<Size> fails DecodeError {
+  var stream = @decoder()
+  stream.push_all(symbols)
+  stream.finish()
 }
 
 // Returns the string that a sequence of words spells.

@@ -30,6 +30,12 @@ fn Trie.insert(edit self, word: Size, symbols: [T]) {
 // Returns the node for a prefix that's one symbol longer, if some word begins that way.
 pub fn Trie.child(self, node: Size, symbol: T) -> Size? { @edges.get((node, symbol)) }
 
+// Returns the first word that's exactly this node's prefix.
+pub fn Trie.word_at(self, node: Size) -> Size? { @nodes[node].ending.first() }
+
+// Returns whether a longer word begins with this node's prefix.
+pub fn Trie.can_continue(self, node: Size) -> Bool { not @nodes[node].continuing.is_empty() }
+
 // Returns the words that agree with these symbols until one of the two runs out.
 pub fn Trie.overlapping_words(self, symbols: [T]) -> List<Size> {
   var found = List<Size>(), node = root
