@@ -76,3 +76,16 @@ fn lookahead_after(words: [Word], word: Size) -> Int? {
     ahead += 1
   }
 }
+
+// Returns the complete words that all of these readings begin with. Any reading can be completed to
+// a message, so these are the words that no continuation could change.
+pub fn settled_words(readings: [Reading]) -> List<Size> {
+  var settled = copy readings[0].words
+  for reading in readings {
+    complete = reading.words.size - Int(not reading.unread.is_empty())
+    settled.truncate(complete)
+    while settled != reading.words[..settled.size] { _ = settled.pop() }
+  }
+
+  settled
+}
