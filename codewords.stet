@@ -6,6 +6,7 @@
 pub module
 
 import ./src/decoder
+import ./src/kraft
 import ./src/lookahead
 import ./src/search { follow_leftovers }
 import ./src/trie { Trie }
@@ -22,6 +23,8 @@ pub type Code<T: Key + Copy + Owned> {
 pub type Lookahead = lookahead.Lookahead
 pub type Decoder<T: Key + Copy + Owned> = decoder.Decoder<T>
 pub type DecodeError = decoder.DecodeError
+pub type Room = kraft.Room
+pub type AlphabetTooSmall = kraft.AlphabetTooSmall
 
 // A shortest string that can be read in two ways, and two different sequences of words that spell
 // it. `first` is the one that begins with the earlier word of the table.
@@ -60,6 +63,13 @@ pub fn Code.decode(self, symbols: [T]) -> List<Size> fails DecodeError {
   var stream = @decoder()
   stream.push_all(symbols)
   stream.finish()
+}
+
+// Returns how much room a table leaves for more words. `alphabet_size` counts all the symbols that
+// words could be made of, including any that the table doesn't use. The table needn't be sound.
+pub fn room<T: Key + Copy + Owned>(words: [List<T>], alphabet_size: Int) -> Room
+    fails AlphabetTooSmall {
+  kraft.measure(words, alphabet_size)
 }
 
 // Returns the string that a sequence of words spells.
