@@ -95,3 +95,15 @@ test "an empty table has only the empty message" {
 
 expect "{DecodeError.unexpected_symbol(3)}" == "no codeword fits the symbol at position 3"
 expect "{DecodeError.unexpected_end(2)}" == "the stream ends inside a codeword, at position 2"
+
+test "an ambiguity that takes thousands of moves is found and retraced" {
+  expect check(from_texts(["aa", "a".repeat(2001)])) is :ambiguous(found)
+    and found.symbols.size == 2003
+  expect check(from_texts(["a", "a".repeat(2000)])) is :ambiguous(chain)
+    and chain.first == List.filled(2000, Size(0))
+}
+
+test "a table that repeats a word many times isn't searched pair by pair" {
+  expect check(List.filled(50_000, "abc".char_list())) is :ambiguous(found)
+    and found.symbols.size == 3
+}
