@@ -1,6 +1,8 @@
 // A prefix tree of a table's words. The search for ambiguity uses it to find the words that overlap
 // a leftover ending, and the decoder uses it to follow a word one symbol at a time.
 
+part proofs/trie
+
 // The node for the empty prefix.
 pub const root: Size = 0
 
@@ -8,23 +10,64 @@ pub const root: Size = 0
 // that are exactly that prefix, and those that go on from it.
 type Node { ending: List<Size> = [], continuing: List<Size> = [] }
 
-pub type Trie<T: Key + Copy + Owned> { nodes: List<Node>, edges: Map<(Size, T), Size> }
+pub type Trie<T: Key + Copy + Owned> {
+  nodes: List<Node>,
+  edges: Map<(Size, T), Size>,
+  pub readonly words: ProofOnly<List<List<T>>> = proof_only([]),
+  prefixes: ProofOnly<List<List<T>>> = proof_only([[]]),  // What each node stands for.
+  paths: ProofOnly<List<List<Size>>> = proof_only([]),    // The nodes that each word goes through.
+}
+  claim @is_valid()
+
+// Whether two strings agree until one of them runs out.
+pub spec fn overlap<T: Key + Copy + Owned>(a: [T], b: [T]) -> Bool {
+  a.is_prefix_of(b) or b.is_prefix_of(a)
+}
+
+// Whether the tree has all of its words, and nothing else.
+spec fn Trie.is_valid(self) -> Bool {
+  opaque
+
+  @has_true_edges() and @lists_only(@words) and @has_paths()
+}
 
 pub fn Trie.new(words: [List<T>]) -> Trie<T> {
+  claim result.words == words
+
   var trie = Trie<T> { nodes: [Node {}], edges: Map() }
-  for word, symbols in words { trie.insert(word, symbols) }
+  for word, symbols in words {
+    invariant trie.words == words[..word]
+
+    trie.insert(word, symbols)
+  }
+
   trie
 }
 
 fn Trie.insert(edit self, word: Size, symbols: [T]) {
+  proved require word == @words.size
+  claim @words == old @words + [symbols]
+
   var node = root
-  for symbol in symbols {
+  spec var path: List<Size> = [root]
+  for at, symbol in symbols {
+    invariant @has_true_edges() and @lists_only(@words + [symbols]) and @extends(old self)
+    invariant path.size == at + 1 and path[at] == node and @leads_along(word, symbols, path)
+    invariant node < @nodes.size and @prefixes[node] == symbols[..at]
+
     @nodes[node].continuing.push(word)
     node = @edges.get_or_insert((node, symbol), @nodes.size)
-    if node == @nodes.size { @nodes.push(Node {}) }
+    if node == @nodes.size {
+      @nodes.push(Node {})
+      @prefixes = proof_only(@prefixes + [symbols[..at + 1]])
+    }
+
+    spec path = path + [node]
   }
 
   @nodes[node].ending.push(word)
+  @words = proof_only(@words + [symbols])
+  @paths = proof_only(@paths + [path])
 }
 
 // Returns the node for a prefix that's one symbol longer, if some word begins that way.
@@ -38,8 +81,21 @@ pub fn Trie.can_continue(self, node: Size) -> Bool { not @nodes[node].continuing
 
 // Returns the words that agree with these symbols until one of the two runs out.
 pub fn Trie.overlapping_words(self, symbols: [T]) -> List<Size> {
+  claim every word in result { word < @words.size and overlap(@words[word], symbols) }
+  claim every word in 0..@words.size {
+    if overlap(@words[word], symbols) { result.has(word) }
+  }
+
   var found = List<Size>(), node = root
-  for symbol in symbols {
+  for at, symbol in symbols {
+    invariant node < @nodes.size and @prefixes[node] == symbols[..at]
+    invariant every word in found { word < @words.size and overlap(@words[word], symbols) }
+    invariant every word in 0..@words.size {
+      if overlap(@words[word], symbols) {
+        if @words[word].size < at { found.has(word) } else { @paths[word][at] == node }
+      }
+    }
+
     found.extend(@nodes[node].ending)
     node = @child(node, symbol) else return found
   }
