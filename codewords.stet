@@ -9,6 +9,7 @@ import ./src/decoder
 import ./src/kraft
 import ./src/lookahead
 import ./src/search { follow_leftovers }
+import ./src/terms { collide, is_message, spelling, spelling_after_push }
 import ./src/trie { Trie }
 
 pub type Verdict<T: Key + Copy + Owned> = sound(Code<T>) | ambiguous(Ambiguity<T>)
@@ -37,6 +38,10 @@ pub data Ambiguity<T: Key + Copy + Owned> {
 // Says whether every message that these words can spell has only one reading. A table that repeats
 // a word, or has an empty one, is ambiguous.
 pub fn check<T: Key + Copy + Owned>(words: [List<T>]) -> Verdict<T> {
+  claim if result is :ambiguous(found) {
+    collide(words, found.first, found.second) and found.symbols == spelling(words, found.first)
+  }
+
   if words.find_where(word => word.is_empty()) is some(empty) {
     return :ambiguous(Ambiguity { symbols: [], first: [], second: [empty] })
   }
@@ -75,9 +80,16 @@ pub fn room<T: Key + Copy + Owned>(words: [List<T>], alphabet_size: Int) -> Room
 // Returns the string that a sequence of words spells.
 pub fn encode<T: Key + Copy + Owned>(words: [List<T>], message: [Size]) -> List<T> {
   require message.all(word => word < words.size)
+  claim result == spelling(words, message)
 
   var symbols = List<T>()
-  for word in message { symbols.extend(words[word]) }
+  for at, word in message {
+    invariant symbols == spelling(words, message[..at])
+
+    proof spelling_after_push(words, message[..at], word)
+    symbols.extend(words[word])
+  }
+
   symbols
 }
 

@@ -6,7 +6,10 @@
 // can use up a leftover with nothing to spare. Every leftover is the ending of a word, so the
 // search ends.
 
-import ./trie { Trie }
+import ./terms { collide, is_message, spelling }
+import ./trie { Trie, overlap }
+
+part proofs/search
 
 // The trailer of one rivalry takes a word.
 pub data Move { rivalry: Size, word: Size }
@@ -42,9 +45,13 @@ pub data Outcome<T: Key + Copy + Owned> {
 pub fn follow_leftovers<T: Key + Copy + Owned>(words: [List<T>], trie: Trie<T>) -> Outcome<T> {
   from words
   require words.all(word => word.size > 0)
+  proved require trie.words == words
+  claim if result.tie is some(tie) { result.can_retrace(words, tie) }
 
   var search = Search<T>.new(words)
   while search.queue.pop(is_shorter) is some(next) {
+    invariant search.is_valid(words)
+
     // A shorter way to this rivalry was found after it was queued.
     if next.length != search.rivalries[next.rivalry].length { continue }
     if search.try_moves(words, trie, next.rivalry) is some(tie) {
@@ -58,8 +65,17 @@ pub fn follow_leftovers<T: Key + Copy + Owned>(words: [List<T>], trie: Trie<T>) 
 fn is_shorter(a: Queued, b: Queued) -> Bool { a.length < b.length }
 
 fn Search.new(words: [List<T>]) -> Search<T> {
+  claim result.is_valid(words)
+
   var search = Search<T> { rivalries: [], ids: Map(), links: [], queue: Heap() }
   for id, word in words {
+    invariant search.rivalries.size == id and search.ids.size == 0
+    invariant every at, rivalry in search.rivalries {
+      rivalry.leftover == words[at]
+        and rivalry.length == words[at].size
+        and rivalry.last_move is none
+    }
+
     search.rivalries.push(Rivalry { leftover: word, length: word.size, last_move: none })
     search.queue.push(Queued { length: word.size, rivalry: id }, is_shorter)
   }
@@ -70,20 +86,28 @@ fn Search.new(words: [List<T>]) -> Search<T> {
 // Records where each of a rivalry's moves leads, but stops at one that ties, and returns it.
 fn Search.try_moves(edit self, words: [List<T>], trie: Trie<T>, id: Size) -> Move? {
   from words
+  proved require trie.words == words, @is_valid(words)
+  claim @is_valid(words)
+  claim if result is some(tie) { is_tie(words, @rivalries, tie) }
 
   Rivalry { leftover, length, .. } = @rivalries[id]
   for word in trie.overlapping_words(leftover) {
+    invariant @is_valid(words) and id < @rivalries.size
+    invariant @rivalries[id].leftover == leftover and @rivalries[id].length == length
+
     // In an opening, the leader's own word would give the same reading and not a rival.
     if word == id { continue }
     move = Move { rivalry: id, word }
     symbols = words[word]
     if symbols.size == leftover.size { return move }
-    to = @reach(Rivalry {
+    next = Rivalry {
       leftover: leftover_after(leftover, symbols),
       length: length + max(symbols.size - leftover.size, 0),
       last_move: move,
-    })
+    }
 
+    prove follows(@rivalries[id], symbols, next)
+    to = @reach(next)
     @links.push(Link { move, to })
   }
 
@@ -106,17 +130,43 @@ fn Search.reach(edit self, take rivalry: Rivalry<T>) -> Size {
   id
 }
 
+// Whether this move is a tie, and the moves that led to it were recorded truly.
+pub spec fn Outcome.can_retrace(self, words: [List<T>], tie: Move) -> Bool {
+  are_reachable(words, @rivalries) and is_tie(words, @rivalries, tie)
+}
+
 // Returns the two readings that a move ties, by retracing the moves back to their opening.
 pub fn Outcome.tied_readings(self, words: [List<T>], tie: Move) -> (List<Size>, List<Size>) {
+  proved require @can_retrace(words, tie)
+  claim collide(words, result.0, result.1)
+  claim spelling(words, result.0).size <= @rivalries[tie.rivalry].length
+
+  spec limit = @rivalries[tie.rivalry].length
   var leader = List<Size>(), trailer: List<Size> = [tie.word], id = tie.rivalry
   while @rivalries[id].last_move is some(move) {
+    invariant id < @rivalries.size and trailer.size > 0 and trailer[trailer.size - 1] != id
+    invariant end_level(words, @rivalries[id], leader.reversed(), trailer.reversed(), limit)
+
+    proof retrace_move(
+      words,
+      @rivalries[move.rivalry],
+      move.word,
+      @rivalries[id],
+      leader.reversed(),
+      trailer.reversed(),
+      limit,
+    )
     id = move.rivalry
 
     // A word that's longer than the leftover put the trailer in the lead.
     if words[move.word].size > @rivalries[id].leftover.size { swap(edit leader, edit trailer) }
+    prove (trailer + [move.word]).reversed() == [move.word] + trailer.reversed()
     trailer.push(move.word)
   }
 
+  prove (leader + [id]).reversed() == [id] + leader.reversed()
+  prove spelling(words, [id] + leader.reversed()) == words[id] + spelling(words, leader.reversed())
   leader.push(id)
+  prove leader.reversed()[0] != trailer.reversed()[0]
   (leader.reversed(), trailer.reversed())
 }

@@ -1,0 +1,84 @@
+// Why the search's answers are right.
+part of search
+
+// Each rivalry is an opening, or follows from another by its last move.
+spec fn are_reachable<T: Key + Copy + Owned>(words: [List<T>], rivalries: [Rivalry<T>]) -> Bool {
+  words.size <= rivalries.size and every id, rivalry in rivalries {
+    if rivalry.last_move is some(move) {
+      id >= words.size
+        and is_legal(words, rivalries, move)
+        and follows(rivalries[move.rivalry], words[move.word], rivalry)
+    } else {
+      id < words.size and rivalry.leftover == words[id] and rivalry.length == words[id].size
+    }
+  }
+}
+
+spec fn is_legal<T: Key + Copy + Owned>(
+  words: [List<T>],
+  rivalries: [Rivalry<T>],
+  move: Move,
+) -> Bool {
+  move.rivalry < rivalries.size
+    and move.word < words.size
+    and move.word != move.rivalry
+    and overlap(words[move.word], rivalries[move.rivalry].leftover)
+}
+
+spec fn is_tie<T: Key + Copy + Owned>(
+  words: [List<T>],
+  rivalries: [Rivalry<T>],
+  move: Move,
+) -> Bool {
+  is_legal(words, rivalries, move) and words[move.word] == rivalries[move.rivalry].leftover
+}
+
+// Taking this word gives the later rivalry's leftover, with a string that's within its length.
+spec fn follows<T: Key + Copy + Owned>(before: Rivalry<T>, word: [T], after: Rivalry<T>) -> Bool {
+  if word.size > before.leftover.size {
+    word == before.leftover + after.leftover and before.length + after.leftover.size <= after.length
+  } else {
+    before.leftover == word + after.leftover and before.length <= after.length
+  }
+}
+
+spec fn Search.is_valid(self, words: [List<T>]) -> Bool {
+  are_reachable(words, @rivalries) and every leftover, id in @ids {
+    words.size <= id < @rivalries.size and @rivalries[id].leftover == leftover
+  }
+}
+
+// From this rivalry, these further words bring the two readings level within `limit` symbols.
+spec fn end_level<T: Key + Copy + Owned>(
+  words: [List<T>],
+  rivalry: Rivalry<T>,
+  leader: [Size],
+  trailer: [Size],
+  limit: Int,
+) -> Bool {
+  is_message(words, leader)
+    and is_message(words, trailer)
+    and rivalry.leftover + spelling(words, leader) == spelling(words, trailer)
+    and rivalry.length + spelling(words, leader).size <= limit
+}
+
+proof fn retrace_move<T: Key + Copy + Owned>(
+  words: [List<T>],
+  before: Rivalry<T>,
+  word: Size,
+  after: Rivalry<T>,
+  leader: [Size],
+  trailer: [Size],
+  limit: Int,
+) {
+  require word < words.size, follows(before, words[word], after)
+  require end_level(words, after, leader, trailer, limit)
+  claim if words[word].size > before.leftover.size {
+    end_level(words, before, trailer, [word] + leader, limit)
+  } else {
+    end_level(words, before, leader, [word] + trailer, limit)
+  }
+
+  prove spelling(words, [word] + leader) == words[word] + spelling(words, leader)
+  prove spelling(words, [word] + trailer) == words[word] + spelling(words, trailer)
+}

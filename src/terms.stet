@@ -1,0 +1,32 @@
+// The terms in which the package's claims are written. Nothing here is compiled.
+
+// Whether each of these is the position of a word in the table.
+pub spec fn is_message<T: Key + Copy + Owned>(words: [List<T>], message: [Size]) -> Bool {
+  every word in message { 0 <= word < words.size }
+}
+
+// The string that a message spells.
+pub spec fn spelling<T: Key + Copy + Owned>(words: [List<T>], message: [Size]) -> [T] {
+  require is_message(words, message)
+
+  if message.size == 0 { [] } else { words[message[0]] + spelling(words, message[1..]) }
+}
+
+// Whether these are two different messages that spell the same string.
+pub spec fn collide<T: Key + Copy + Owned>(words: [List<T>], a: [Size], b: [Size]) -> Bool {
+  is_message(words, a)
+    and is_message(words, b)
+    and a != b
+    and spelling(words, a) == spelling(words, b)
+}
+
+pub proof fn spelling_after_push<T: Key + Copy + Owned>(
+  words: [List<T>],
+  message: [Size],
+  word: Size,
+) {
+  require is_message(words, message), word < words.size
+  claim spelling(words, message + [word]) == spelling(words, message) + words[word]
+
+  if message.size > 0 { spelling_after_push(words, message[1..], word) }
+}
