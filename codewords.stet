@@ -9,7 +9,7 @@ import ./src/decoder
 import ./src/kraft
 import ./src/lookahead
 import ./src/search { follow_leftovers }
-import ./src/terms { collide, is_message, spelling, spelling_after_push }
+import ./src/terms { collide, is_sound, is_sound_below, spelling, spelling_after_push }
 import ./src/trie { Trie }
 
 pub type Verdict<T: Key + Copy + Owned> = sound(Code<T>) | ambiguous(Ambiguity<T>)
@@ -38,8 +38,11 @@ pub data Ambiguity<T: Key + Copy + Owned> {
 // Says whether every message that these words can spell has only one reading. A table that repeats
 // a word, or has an empty one, is ambiguous.
 pub fn check<T: Key + Copy + Owned>(words: [List<T>]) -> Verdict<T> {
+  claim if result is :sound(code) { is_sound(words) and code.words == words }
   claim if result is :ambiguous(found) {
-    collide(words, found.first, found.second) and found.symbols == spelling(words, found.first)
+    collide(words, found.first, found.second)
+      and found.symbols == spelling(words, found.first)
+      and is_sound_below(words, found.symbols.size)
   }
 
   if words.find_where(word => word.is_empty()) is some(empty) {

@@ -6,10 +6,10 @@
 // can use up a leftover with nothing to spare. Every leftover is the ending of a word, so the
 // search ends.
 
-import ./terms { collide, is_message, spelling }
+import ./terms { collide, is_message, is_sound, is_sound_below, spelling }
 import ./trie { Trie, overlap }
 
-part proofs/search
+part proofs/no_miss, proofs/retrace
 
 // The trailer of one rivalry takes a word.
 pub data Move { rivalry: Size, word: Size }
@@ -46,30 +46,48 @@ pub fn follow_leftovers<T: Key + Copy + Owned>(words: [List<T>], trie: Trie<T>) 
   from words
   require words.all(word => word.size > 0)
   proved require trie.words == words
-  claim if result.tie is some(tie) { result.can_retrace(words, tie) }
+  claim if result.tie is some(tie) {
+    result.can_retrace(words, tie) and is_sound_below(words, result.rivalries[tie.rivalry].length)
+  } else {
+    is_sound(words)
+  }
 
   var search = Search<T>.new(words)
   while search.queue.pop(is_shorter) is some(next) {
-    invariant search.is_valid(words)
+    invariant search.is_valid(words) and search.has_lost_nothing(words)
+    invariant is_heap(search.queue.items(), is_shorter)
 
     // A shorter way to this rivalry was found after it was queued.
     if next.length != search.rivalries[next.rivalry].length { continue }
+    spec popped = search
+    prove every entry in search.queue.items() { entry.length >= next.length }
+    prove every id in 0..search.rivalries.size {
+      id == next.rivalry or search.is_queued(id) or is_expanded(words, search.rivalries, id)
+    }
+
+    proof sound_below(words, search.rivalries, next.length)
     if search.try_moves(words, trie, next.rivalry) is some(tie) {
       return Outcome { rivalries: take search.rivalries, links: take search.links, tie }
     }
+
+    proof stays_followed(words, popped.rivalries, search.rivalries)
   }
 
+  proof sound_when_all_expanded(words, search.rivalries)
   Outcome { rivalries: take search.rivalries, links: take search.links, tie: none }
 }
 
 fn is_shorter(a: Queued, b: Queued) -> Bool { a.length < b.length }
 
 fn Search.new(words: [List<T>]) -> Search<T> {
-  claim result.is_valid(words)
+  claim result.is_valid(words), result.has_lost_nothing(words)
+  claim is_heap(result.queue.items(), is_shorter)
 
   var search = Search<T> { rivalries: [], ids: Map(), links: [], queue: Heap() }
   for id, word in words {
     invariant search.rivalries.size == id and search.ids.size == 0
+    invariant is_heap(search.queue.items(), is_shorter)
+      and every at in 0..id { search.is_queued(at) }
     invariant every at, rivalry in search.rivalries {
       rivalry.leftover == words[at]
         and rivalry.length == words[at].size
@@ -87,13 +105,21 @@ fn Search.new(words: [List<T>]) -> Search<T> {
 fn Search.try_moves(edit self, words: [List<T>], trie: Trie<T>, id: Size) -> Move? {
   from words
   proved require trie.words == words, @is_valid(words)
-  claim @is_valid(words)
-  claim if result is some(tie) { is_tie(words, @rivalries, tie) }
+  proved require is_heap(@queue.items(), is_shorter)
+  claim @is_valid(words), @extends(old self), is_heap(@queue.items(), is_shorter)
+  claim if result is some(tie) {
+    tie.rivalry == id and is_tie(words, @rivalries, tie)
+  } else {
+    is_expanded(words, @rivalries, id)
+  }
 
   Rivalry { leftover, length, .. } = @rivalries[id]
-  for word in trie.overlapping_words(leftover) {
+  candidates = trie.overlapping_words(leftover)
+  for at, word in candidates {
     invariant @is_valid(words) and id < @rivalries.size
     invariant @rivalries[id].leftover == leftover and @rivalries[id].length == length
+    invariant @extends(old self) and is_heap(@queue.items(), is_shorter)
+    invariant every done in candidates[..at] { is_followed(words, @rivalries, id, done) }
 
     // In an opening, the leader's own word would give the same reading and not a rival.
     if word == id { continue }
@@ -107,7 +133,10 @@ fn Search.try_moves(edit self, words: [List<T>], trie: Trie<T>, id: Size) -> Mov
     }
 
     prove follows(@rivalries[id], symbols, next)
+    spec earlier = @rivalries
     to = @reach(next)
+    proof stays_followed(words, earlier, @rivalries)
+    prove records(@rivalries[id], symbols, @rivalries[to])
     @links.push(Link { move, to })
   }
 

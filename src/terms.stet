@@ -30,3 +30,19 @@ pub proof fn spelling_after_push<T: Key + Copy + Owned>(
 
   if message.size > 0 { spelling_after_push(words, message[1..], word) }
 }
+
+// Whether every message can be read in only one way.
+pub spec fn is_sound<T: Key + Copy + Owned>(words: [List<T>]) -> Bool {
+  every a: List<Size> {
+    every b: List<Size> { not collide(words, a, b) }
+  }
+}
+
+// Whether every string that can be read in two ways has at least this many symbols.
+pub spec fn is_sound_below<T: Key + Copy + Owned>(words: [List<T>], length: Int) -> Bool {
+  every a: List<Size> {
+    every b: List<Size> {
+      if collide(words, a, b) { spelling(words, a).size >= length }
+    }
+  }
+}

@@ -1,4 +1,6 @@
-// Why the search's answers are right.
+// Why retracing a tie gives two real readings. Each rivalry follows from an earlier one by its last
+// move, so readings that end level from it also end level from that one, and so on back to an
+// opening.
 part of search
 
 // Each rivalry is an opening, or follows from another by its last move.
