@@ -50,6 +50,8 @@ pub fn for_sound_code<T: Key + Copy + Owned>(take trie: Frozen<Trie<T>>) -> Deco
 
 // Reads one symbol. If no message can go on with it, the call fails and changes nothing.
 pub fn Decoder.push(edit self, symbol: T) fails DecodeError {
+  claim if fails { identical(self, old self) }
+
   if @readings.all(reading => @trie.child(reading.node, symbol) is none) {
     fail :unexpected_symbol(@position)
   }
@@ -76,6 +78,8 @@ pub fn Decoder.held_symbols(self) -> Size { @boundaries.size - 1 }
 // Ends the message, and returns all of its words that haven't been taken. The decoder is then ready
 // for another message. If no reading ends here, the call fails and changes nothing.
 pub fn Decoder.finish(edit self) -> List<Size> fails DecodeError {
+  claim if fails { identical(self, old self) }
+
   if not @is_at_boundary() { fail :unexpected_end(@position) }
 
   for reading in replace(edit @readings, []) {
