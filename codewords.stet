@@ -87,8 +87,6 @@ pub fn encode<T: Key + Copy + Owned>(words: [List<T>], message: [Size]) -> List<
 
   var symbols = List<T>()
   for at, word in message {
-    invariant symbols == spelling(words, message[..at])
-
     proof spelling_after_push(words, message[..at], word)
     symbols.extend(words[word])
   }

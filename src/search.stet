@@ -59,13 +59,12 @@ pub fn follow_leftovers<T: Key + Copy + Owned>(words: [List<T>], trie: Trie<T>) 
 
     // A shorter way to this rivalry was found after it was queued.
     if next.length != search.rivalries[next.rivalry].length { continue }
-    spec popped = search
-    prove every entry in search.queue.items() { entry.length >= next.length }
-    prove every id in 0..search.rivalries.size {
-      id == next.rivalry or search.is_queued(id) or is_expanded(words, search.rivalries, id)
-    }
 
+    // Nothing shorter is queued, so every shorter rivalry has been followed without a tie.
+    prove every entry in search.queue.items() { entry.length >= next.length }
     proof sound_below(words, search.rivalries, next.length)
+
+    spec popped = search
     if search.try_moves(words, trie, next.rivalry) is some(tie) {
       return Outcome { rivalries: take search.rivalries, links: take search.links, tie }
     }
@@ -88,11 +87,6 @@ fn Search.new(words: [List<T>]) -> Search<T> {
     invariant search.rivalries.size == id and search.ids.size == 0
     invariant is_heap(search.queue.items(), is_shorter)
       and every at in 0..id { search.is_queued(at) }
-    invariant every at, rivalry in search.rivalries {
-      rivalry.leftover == words[at]
-        and rivalry.length == words[at].size
-        and rivalry.last_move is none
-    }
 
     search.rivalries.push(Rivalry { leftover: word, length: word.size, last_move: none })
     search.queue.push(Queued { length: word.size, rivalry: id }, is_shorter)
@@ -176,26 +170,13 @@ pub fn Outcome.tied_readings(self, words: [List<T>], tie: Move) -> (List<Size>, 
     invariant id < @rivalries.size and trailer.size > 0 and trailer[trailer.size - 1] != id
     invariant end_level(words, @rivalries[id], leader.reversed(), trailer.reversed(), limit)
 
-    proof retrace_move(
-      words,
-      @rivalries[move.rivalry],
-      move.word,
-      @rivalries[id],
-      leader.reversed(),
-      trailer.reversed(),
-      limit,
-    )
     id = move.rivalry
 
     // A word that's longer than the leftover put the trailer in the lead.
     if words[move.word].size > @rivalries[id].leftover.size { swap(edit leader, edit trailer) }
-    prove (trailer + [move.word]).reversed() == [move.word] + trailer.reversed()
     trailer.push(move.word)
   }
 
-  prove (leader + [id]).reversed() == [id] + leader.reversed()
-  prove spelling(words, [id] + leader.reversed()) == words[id] + spelling(words, leader.reversed())
   leader.push(id)
-  prove leader.reversed()[0] != trailer.reversed()[0]
   (leader.reversed(), trailer.reversed())
 }

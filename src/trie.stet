@@ -35,12 +35,7 @@ pub fn Trie.new(words: [List<T>]) -> Trie<T> {
   claim result.words == words
 
   var trie = Trie<T> { nodes: [Node {}], edges: Map() }
-  for word, symbols in words {
-    invariant trie.words == words[..word]
-
-    trie.insert(word, symbols)
-  }
-
+  for word, symbols in words { trie.insert(word, symbols) }
   trie
 }
 
@@ -89,7 +84,6 @@ pub fn Trie.overlapping_words(self, symbols: [T]) -> List<Size> {
   var found = List<Size>(), node = root
   for at, symbol in symbols {
     invariant node < @nodes.size and @prefixes[node] == symbols[..at]
-    invariant every word in found { word < @words.size and overlap(@words[word], symbols) }
     invariant every word in 0..@words.size {
       if overlap(@words[word], symbols) {
         if @words[word].size < at { found.has(word) } else { @paths[word][at] == node }

@@ -109,12 +109,8 @@ proof fn no_early_tie<T: Key + Copy + Owned>(
 
   if rivalries[id].length >= limit { return }
   leftover = rivalries[id].leftover
-  prove trailer.size > 0
   word = words[trailer[0]]
   rest = trailer[1..]
-  prove leftover + spelling(words, leader) == word + spelling(words, rest)
-  prove overlap(word, leftover)
-  prove is_followed(words, rivalries, id, trailer[0])
   if rivalries[words.size..].find_where(next => records(rivalries[id], word, next)) is some(at) {
     to = words.size + at
     if word.size > leftover.size {
@@ -138,8 +134,6 @@ proof fn no_early_collision<T: Key + Copy + Owned>(
   require collide(words, a, b)
   decreases a.size
   claim spelling(words, a).size >= limit
-
-  prove a.size > 0 and b.size > 0
 
   if a[0] == b[0] {
     no_early_collision(words, rivalries, limit, a[1..], b[1..])

@@ -63,24 +63,3 @@ spec fn end_level<T: Key + Copy + Owned>(
     and rivalry.leftover + spelling(words, leader) == spelling(words, trailer)
     and rivalry.length + spelling(words, leader).size <= limit
 }
-
-proof fn retrace_move<T: Key + Copy + Owned>(
-  words: [List<T>],
-  before: Rivalry<T>,
-  word: Size,
-  after: Rivalry<T>,
-  leader: [Size],
-  trailer: [Size],
-  limit: Int,
-) {
-  require word < words.size, follows(before, words[word], after)
-  require end_level(words, after, leader, trailer, limit)
-  claim if words[word].size > before.leftover.size {
-    end_level(words, before, trailer, [word] + leader, limit)
-  } else {
-    end_level(words, before, leader, [word] + trailer, limit)
-  }
-
-  prove spelling(words, [word] + leader) == words[word] + spelling(words, leader)
-  prove spelling(words, [word] + trailer) == words[word] + spelling(words, trailer)
-}
