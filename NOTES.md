@@ -15,3 +15,8 @@
 
 ## Other rules
 - The same table, in the same order, always gives the same ambiguous string, even if several are equally short.
+- An ambiguity's `first` reading is the one that begins with the earlier word of the table.
+- If a table has an empty word, its ambiguous string is the empty one, read as no words or as that word.
+- An empty table is sound, and its only message is the empty one.
+- An alphabet has at least one symbol, and there's never room for a word of length 0.
+- A decoder's positions count symbols from 0, and start again after each `finish`.
