@@ -29,7 +29,7 @@ test "symbols can be the caller's own type" {
 
 test "symbols that are texts aren't run together" {
   phrases: List<List<Text>> = [["a", "b"], ["ab"]]
-  expect check(phrases) is not :ambiguous(_)
+  expect check(phrases) is :sound(code) and code.decode(["ab", "a", "b"]) == [1, 0]
 }
 
 fn code_of(texts: [Str]) -> Code<Char> {

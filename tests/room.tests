@@ -59,3 +59,6 @@ test "no sound code is overfull, and a full one needs either no lookahead or unb
     if room.is_full() { expect code.lookahead is :bounded(0) | :unbounded }
   }
 }
+
+expect "{AlphabetTooSmall { alphabet_size: 2, needed: 3 }}"
+  == "the alphabet's size is 2, but the table needs at least 3"
