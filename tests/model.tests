@@ -1,7 +1,7 @@
 // A slow, plain model of a code, written from the spec. It knows nothing of leftovers or prefix
 // trees, and just keeps every reading of a string as it goes along.
 
-pub type Symbol = a | b | c
+pub type Symbol = Int
 pub type Word = List<Symbol>
 
 // A sequence of words that spells the string so far, followed by `unread`.
@@ -25,6 +25,20 @@ pub fn advance(words: [Word], readings: [Reading], symbol: Symbol) -> List<Readi
   next
 }
 
+// Returns the symbols that some reading can go on with.
+pub fn next_symbols(words: [Word], readings: [Reading]) -> List<Symbol> {
+  var symbols = Set<Symbol>()
+  for reading in readings {
+    if reading.unread.first() is some(symbol) {
+      symbols.add(symbol)
+    } else {
+      for word in words { symbols.add(word[0]) }
+    }
+  }
+
+  symbols.keys()
+}
+
 // Tries all strings from the shortest up. It skips one whose readings have the same symbols left to
 // read as an earlier one's, since the same endings follow both.
 pub fn shortest_ambiguous_size(words: [Word]) -> Int? {
@@ -33,7 +47,7 @@ pub fn shortest_ambiguous_size(words: [Word]) -> Int? {
   while queue.pop_front() is some((size, readings)) {
     if readings.count(reading => reading.unread.is_empty()) > 1 { return size }
     if not seen.add(readings.map(reading => "{reading.unread}").sorted()) { continue }
-    for symbol in Symbol.all {
+    for symbol in next_symbols(words, readings) {
       queue.push_back((size + 1, advance(words, readings, symbol)))
     }
   }
@@ -44,37 +58,38 @@ pub fn shortest_ambiguous_size(words: [Word]) -> Int? {
 // Returns the most symbols after a sound code's word that it can take for all readings to begin
 // with that word, or none if there's no bound.
 pub fn lookahead(words: [Word]) -> Int? {
-  var most = 0
-  for word in 0..words.size { most = max(most, try lookahead_after(words, word)) }
+  var most = 0, known = Map<List<Text>, Int?>()
+  for index, word in words {
+    var readings: List<Reading> = [Reading {}]
+    for symbol in word { readings = advance(words, readings, symbol) }
+    most = max(most, try symbols_to_decide(words, index, readings, edit known))
+  }
+
   most
 }
 
-fn lookahead_after(words: [Word], word: Size) -> Int? {
-  var start: List<Reading> = [Reading {}]
-  for symbol in words[word] { start = advance(words, start, symbol) }
+// Tries every continuation, until all of the readings begin with this word or none does. `known`
+// has the answers so far, by which readings begin with it and what each has left to read.
+fn symbols_to_decide(
+  words: [Word],
+  word: Size,
+  readings: [Reading],
+  edit known: Map<List<Text>, Int?>,
+) -> Int? {
+  if not 0 < readings.count(reading => reading.words[0] == word) < readings.size { return 0 }
+  state = readings.map(reading => "{reading.words[0] == word} {reading.unread}").sorted()
+  if known.has(state) { return known[state] }
 
-  var strings: List<List<Reading>> = [start], seen = Set<List<Text>>(), ahead = 0
-  loop {
-    var in_doubt = Map<List<Text>, List<Reading>>()
-    for readings in strings {
-      if 0 < readings.count(reading => reading.words[0] == word) < readings.size {
-        state = readings.map(reading => "{reading.words[0]} {reading.unread}").sorted()
-        _ = seen.add(state)
-        in_doubt[state] = readings
-      }
-    }
-
-    if in_doubt.is_empty() { return ahead }
-
-    // A string that has been in doubt for more steps than there are states has repeated one.
-    if ahead > seen.size { return none }
-    strings.clear()
-    for _, readings in in_doubt {
-      for symbol in Symbol.all { strings.push(advance(words, readings, symbol)) }
-    }
-
-    ahead += 1
+  // A continuation that comes back to this state can be repeated forever.
+  known[state] = none
+  var most = 0
+  for symbol in next_symbols(words, readings) {
+    next = advance(words, readings, symbol)
+    most = max(most, try symbols_to_decide(words, word, next, edit known))
   }
+
+  known[state] = most + 1
+  most + 1
 }
 
 // Returns the complete words that all of these readings begin with. Any reading can be completed to
