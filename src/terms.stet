@@ -46,3 +46,13 @@ pub spec fn is_sound_below<T: Key + Copy + Owned>(words: [List<T>], length: Int)
     }
   }
 }
+
+// Whether some word begins with these symbols, or is these symbols.
+pub spec fn begins_word<T: Key + Copy + Owned>(words: [List<T>], symbols: [T]) -> Bool {
+  any word in words { symbols.is_prefix_of(word) }
+}
+
+// Whether some word begins with these symbols, and has more.
+pub spec fn is_partial_word<T: Key + Copy + Owned>(words: [List<T>], symbols: [T]) -> Bool {
+  any word in words { symbols.is_prefix_of(word) and symbols.size < word.size }
+}

@@ -1,6 +1,8 @@
 // A prefix tree of a table's words. The search for ambiguity uses it to find the words that overlap
 // a leftover ending, and the decoder uses it to follow a word one symbol at a time.
 
+import ./terms { begins_word, is_partial_word }
+
 part proofs/trie
 
 // The node for the empty prefix.
@@ -28,7 +30,26 @@ pub spec fn overlap<T: Key + Copy + Owned>(a: [T], b: [T]) -> Bool {
 spec fn Trie.is_valid(self) -> Bool {
   opaque
 
-  @has_true_edges() and @lists_only(@words) and @has_paths()
+  @has_true_edges() and @lists_only(@words) and @has_paths() and @is_used_except(root)
+}
+
+// Whether this is a node, and each word that begins with its prefix goes through it.
+pub spec fn Trie.has_node(self, node: Size) -> Bool {
+  opaque
+
+  claim if result { node < @nodes.size }
+  claim if node == root { result }
+
+  node < @nodes.size and every word, symbols in @words {
+    if @prefix(node).is_prefix_of(symbols) { @paths[word][@prefix(node).size] == node }
+  }
+}
+
+// What a node stands for.
+pub spec fn Trie.prefix(self, node: Size) -> [T] {
+  claim if node == root { result.size == 0 }
+
+  if node < @prefixes.size { @prefixes[node] } else { [] }
 }
 
 pub fn Trie.new(words: [List<T>]) -> Trie<T> {
@@ -49,6 +70,7 @@ fn Trie.insert(edit self, word: Size, symbols: [T]) {
     invariant @has_true_edges() and @lists_only(@words + [symbols]) and @extends(old self)
     invariant path.size == at + 1 and path[at] == node and @leads_along(word, symbols, path)
     invariant node < @nodes.size and @prefixes[node] == symbols[..at]
+    invariant @is_used_except(node)
 
     @nodes[node].continuing.push(word)
     node = @edges.get_or_insert((node, symbol), @nodes.size)
@@ -60,19 +82,45 @@ fn Trie.insert(edit self, word: Size, symbols: [T]) {
     spec path = path + [node]
   }
 
+  prove @has_paths()
+  spec walked = @nodes
   @nodes[node].ending.push(word)
+  prove every id, before in walked { @nodes[id].continuing == before.continuing }
+  prove every id, before in walked {
+    every listed in before.ending { lists(@nodes[id].ending, listed) }
+  }
+
+  prove @has_paths(), @leads_along(word, symbols, path), lists(@nodes[node].ending, word)
   @words = proof_only(@words + [symbols])
   @paths = proof_only(@paths + [path])
 }
 
 // Returns the node for a prefix that's one symbol longer, if some word begins that way.
-pub fn Trie.child(self, node: Size, symbol: T) -> Size? { @edges.get((node, symbol)) }
+pub fn Trie.child(self, node: Size, symbol: T) -> Size? {
+  spec longer = @prefix(node) + [symbol]
+
+  claim if @has_node(node) { (result is not none) == begins_word(@words, longer) }
+  claim if @has_node(node) and result is some(next) { @has_node(next) and @prefix(next) == longer }
+
+  @edges.get((node, symbol))
+}
 
 // Returns the first word that's exactly this node's prefix.
-pub fn Trie.word_at(self, node: Size) -> Size? { @nodes[node].ending.first() }
+pub fn Trie.word_at(self, node: Size) -> Size? {
+  claim if result is some(word) { word < @words.size and @words[word] == @prefix(node) }
+  claim if @has_node(node) and result is none {
+    every word in @words { word != @prefix(node) }
+  }
+
+  @nodes[node].ending.first()
+}
 
 // Returns whether a longer word begins with this node's prefix.
-pub fn Trie.can_continue(self, node: Size) -> Bool { not @nodes[node].continuing.is_empty() }
+pub fn Trie.can_continue(self, node: Size) -> Bool {
+  claim if @has_node(node) { result == is_partial_word(@words, @prefix(node)) }
+
+  not @nodes[node].continuing.is_empty()
+}
 
 // Returns the words that agree with these symbols until one of the two runs out.
 pub fn Trie.overlapping_words(self, symbols: [T]) -> List<Size> {
@@ -83,7 +131,7 @@ pub fn Trie.overlapping_words(self, symbols: [T]) -> List<Size> {
 
   var found = List<Size>(), node = root
   for at, symbol in symbols {
-    invariant node < @nodes.size and @prefixes[node] == symbols[..at]
+    invariant node < @nodes.size and @prefixes[node] == symbols[..at] and @has_node(node)
     invariant every word in 0..@words.size {
       if overlap(@words[word], symbols) {
         if @words[word].size < at { found.has(word) } else { @paths[word][at] == node }
@@ -101,7 +149,17 @@ pub fn Trie.overlapping_words(self, symbols: [T]) -> List<Size> {
 
 // Returns the size of the longest prefix that these symbols share with a word.
 pub fn Trie.matching_size(self, symbols: [T]) -> Size {
+  claim result <= symbols.size
+  claim result == 0 or begins_word(@words, symbols[..result])
+  claim result == symbols.size or not begins_word(@words, symbols[..result + 1])
+
   var node = root
-  for at, symbol in symbols { node = @child(node, symbol) else return at }
+  for at, symbol in symbols {
+    invariant @has_node(node) and @prefix(node) == symbols[..at]
+    invariant at == 0 or begins_word(@words, symbols[..at])
+
+    node = @child(node, symbol) else return at
+  }
+
   symbols.size
 }

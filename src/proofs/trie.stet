@@ -18,8 +18,17 @@ spec fn Trie.lists_only(self, words: [List<T>]) -> Bool {
   @prefixes.size == @nodes.size and every id, node in @nodes {
     (every word in node.ending { word < words.size and @prefixes[id] == words[word] })
       and every word in node.continuing {
-        word < words.size and @prefixes[id].is_prefix_of(words[word])
+        word < words.size
+          and @prefixes[id].is_prefix_of(words[word])
+          and @prefixes[id].size < words[word].size
       }
+  }
+}
+
+// Apart from the root and this one, each node lists a word.
+spec fn Trie.is_used_except(self, newest: Size) -> Bool {
+  every id, node in @nodes {
+    id == root or id == newest or node.ending.size > 0 or node.continuing.size > 0
   }
 }
 
