@@ -20,6 +20,7 @@ pub type Code<T: Key + Copy + Owned> {
   pub readonly lookahead: Lookahead,
   trie: Frozen<Trie<T>>,
 }
+  claim is_sound(@words), @trie.words == @words
 
 pub type Lookahead = lookahead.Lookahead
 pub type Decoder<T: Key + Copy + Owned> = decoder.Decoder<T>
@@ -64,7 +65,11 @@ pub fn check<T: Key + Copy + Owned>(words: [List<T>]) -> Verdict<T> {
 
 // Returns a decoder for a stream. It shares the code's tables, so it's cheap to make, and may
 // outlive the code.
-pub fn Code.decoder(self) -> Decoder<T> { decoder.for_sound_code(@trie) }
+pub fn Code.decoder(self) -> Decoder<T> {
+  claim result.words() == @words
+
+  decoder.for_sound_code(@trie)
+}
 
 // Returns the words of a whole message.
 pub fn Code.decode(self, symbols: [T]) -> List<Size> fails DecodeError {

@@ -1,5 +1,6 @@
 // Decodes a stream in a sound code, holding rival readings until one survives.
 
+import ./terms { is_sound }
 import ./tree { Tree }
 import ./trie { Trie, root }
 
@@ -29,9 +30,16 @@ pub type Decoder<T: Key + Copy + Owned> {
   tree: Tree = Tree.new(),
   released: List<Size> = [],
 }
+  claim is_sound(@trie.words)
+  claim every pub method { @words() == (old self).words() }
 
-// The trie has to be that of a sound code.
+// The table that it decodes by.
+pub spec fn Decoder.words(self) -> [List<T>] { @trie.words }
+
 pub fn for_sound_code<T: Key + Copy + Owned>(take trie: Frozen<Trie<T>>) -> Decoder<T> {
+  proved require is_sound(trie.words)
+  claim result.words() == trie.words
+
   Decoder { trie }
 }
 

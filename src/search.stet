@@ -6,7 +6,7 @@
 // can use up a leftover with nothing to spare. Every leftover is the ending of a word, so the
 // search ends.
 
-import ./terms { collide, is_message, is_sound, is_sound_below, spelling }
+import ./terms { Message, collide, is_message, is_sound, is_sound_below, spelling }
 import ./trie { Trie, overlap }
 
 part proofs/no_miss, proofs/retrace

@@ -1,5 +1,9 @@
 // The terms in which the package's claims are written. Nothing here is compiled.
 
+// A sequence of words for `every` and `any` to range over. Unlike a List, it can be of any length,
+// as a stream can.
+pub spec data Message { words: List<Size> }
+
 // Whether each of these is the position of a word in the table.
 pub spec fn is_message<T: Key + Copy + Owned>(words: [List<T>], message: [Size]) -> Bool {
   every word in message { 0 <= word < words.size }
@@ -33,9 +37,17 @@ pub proof fn spelling_after_push<T: Key + Copy + Owned>(
 
 // Whether every message can be read in only one way.
 pub spec fn is_sound<T: Key + Copy + Owned>(words: [List<T>]) -> Bool {
-  every a: List<Size> {
-    every b: List<Size> { not collide(words, a, b) }
+  every a: Message {
+    every b: Message { not collide(words, a.words, b.words) }
   }
+}
+
+pub proof fn only_reading<T: Key + Copy + Owned>(words: [List<T>], a: [Size], b: [Size]) {
+  require is_sound(words), is_message(words, a), is_message(words, b)
+  require spelling(words, a) == spelling(words, b)
+  claim a == b
+
+  prove not collide(words, Message { words: a }.words, Message { words: b }.words)
 }
 
 // Whether every string that can be read in two ways has at least this many symbols.

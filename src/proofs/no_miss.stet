@@ -162,9 +162,9 @@ proof fn sound_when_all_expanded<T: Key + Copy + Owned>(words: [List<T>], rivalr
     every id in 0..rivalries.size { is_expanded(words, rivalries, id) }
   claim is_sound(words)
 
-  prove every a: List<Size> {
-    every b: List<Size> { not collide(words, a, b) }
+  prove every a: Message {
+    every b: Message { not collide(words, a.words, b.words) }
   } by {
-    no_early_collision(words, rivalries, spelling(words, a).size + 1, a, b)
+    no_early_collision(words, rivalries, spelling(words, a.words).size + 1, a.words, b.words)
   }
 }
