@@ -16,6 +16,10 @@ pub spec fn spelling<T: Key + Copy + Owned>(words: [List<T>], message: [Size]) -
   if message.size == 0 { [] } else { words[message[0]] + spelling(words, message[1..]) }
 }
 
+pub spec fn spells<T: Key + Copy + Owned>(words: [List<T>], message: [Size], symbols: [T]) -> Bool {
+  is_message(words, message) and spelling(words, message) == symbols
+}
+
 // Whether these are two different messages that spell the same string.
 pub spec fn collide<T: Key + Copy + Owned>(words: [List<T>], a: [Size], b: [Size]) -> Bool {
   is_message(words, a)
@@ -67,4 +71,8 @@ pub spec fn begins_word<T: Key + Copy + Owned>(words: [List<T>], symbols: [T]) -
 // Whether some word begins with these symbols, and has more.
 pub spec fn is_partial_word<T: Key + Copy + Owned>(words: [List<T>], symbols: [T]) -> Bool {
   any word in words { symbols.is_prefix_of(word) and symbols.size < word.size }
+}
+
+pub spec fn is_word<T: Key + Copy + Owned>(words: [List<T>], symbols: [T]) -> Bool {
+  any word in words { word == symbols }
 }

@@ -5,6 +5,10 @@
 // the end of the last word that was released, and the next word is released once every reading goes
 // through it.
 
+import ./terms { spelling, spelling_after_push, spells }
+
+part proofs/tree
+
 // `word` leads here from the boundary at `start`. A branch is a reading that starts here, or a word
 // that leads on to a boundary with branches of its own. `ends` is the XOR of the positions where
 // those words end. So if a boundary has one branch, `ends` is where it leads, or 0 if it's a
@@ -12,61 +16,152 @@
 type Boundary { word: Size = 0, start: Int = 0, branches: Size = 0, ends: Int = 0 }
 
 // `position` is the number of symbols so far.
-pub type Tree {
+pub type Tree<T: Key + Copy + Owned> {
   pub readonly position: Int = 0,
 
   // There's one for each position from the root up to `position`. Where no reading has a word end,
   // it has no branches.
   boundaries: Deque<Boundary> = Deque.of([Boundary { branches: 1 }]),
+
+  // The table, and the symbols so far.
+  pub readonly words: ProofOnly<List<List<T>>>,
+  pub readonly input: ProofOnly<List<T>> = proof_only([]),
+
+  // For each position in the message: whether a reading starts there, the words that lead there,
+  // and the boundary before it in the tree.
+  pub readonly has_reading: ProofOnly<List<Bool>> = proof_only([true]),
+  pub readonly histories: ProofOnly<List<List<Size>>> = proof_only([[]]),
+  parents: ProofOnly<List<Int>> = proof_only([no_parent]),
+}
+  claim @has_shape()
+  claim @has_true_words()
+  claim @counts_branches(no_parent, 0)
+
+// The root's position in the message.
+pub spec fn Tree.root(self) -> Int { @position + 1 - @boundaries.size }
+
+// The words that lead to the root.
+pub spec fn Tree.settled(self) -> [Size] { @histories[@root()] }
+
+// Whether the readings don't all go on from the root with one word.
+pub spec fn Tree.is_undecided(self) -> Bool {
+  @has_reading[@root()] or @parents.count_of(@root()) > 1
 }
 
 // Returns a tree with one reading, which has no words yet.
-pub fn Tree.new() -> Tree { Tree {} }
+pub fn Tree.new(words: ProofOnly<List<List<T>>>) -> Tree<T> {
+  claim result.words == words, result.position == 0, result.has_reading == [true]
+  claim result.settled().size == 0, result.is_undecided()
+
+  Tree { words }
+}
 
 // Returns the number of symbols since the root.
-pub fn Tree.held_symbols(self) -> Size { @boundaries.size - 1 }
+pub fn Tree.held_symbols(self) -> Size {
+  claim result == @position - @root()
+
+  @boundaries.size - 1
+}
 
 // Returns whether a reading starts at the current position.
-pub fn Tree.is_at_boundary(self) -> Bool { @boundaries[@held_symbols()].branches > 0 }
+pub fn Tree.is_at_boundary(self) -> Bool {
+  claim result == @has_reading[@position]
+
+  @boundaries[@held_symbols()].branches > 0
+}
 
 // Moves past one more symbol.
-pub fn Tree.advance(edit self) {
+pub fn Tree.advance(edit self, symbol: ProofOnly<T>) {
+  claim @words == old @words, @input == old @input + [symbol], @root() == (old self).root()
+  claim @has_reading == old @has_reading + [false], @histories == old @histories + [[]]
+
+  proof xor_after_push(@parents)
   @position += 1
   @boundaries.push_back(Boundary {})
+  @input = proof_only(@input + [symbol])
+  @has_reading = proof_only(@has_reading + [false])
+  @histories = proof_only(@histories + [[]])
+  @parents = proof_only(@parents + [no_parent])
 }
 
 // Adds a word that ends at the current position, and a reading that starts there.
 pub fn Tree.end_word(edit self, word: Size, start: Int) {
-  root = @root()
+  proved require 0 <= start < @position, @has_reading[start], not @has_reading[@position]
+  proved require word < @words.size, @words[word] == @input[start..]
+  claim @words == old @words, @input == old @input, @root() == (old self).root()
+  claim @has_reading == (old @has_reading).with_item_at(@position, true)
+  claim @histories == (old @histories).with_item_at(@position, (old @histories)[start] + [word])
+
+  proof reading_is_true(self, start)
+  proof spelling_after_push(@words, @histories[start], word)
+  proof after_new_parent(@parents, @position, start)
+  root = @position - @held_symbols()
   @boundaries[@position - root] = Boundary { word, start, branches: 1 }
   edit before = @boundaries[start - root]
   before.branches += 1
   before.ends ^= @position
+  @has_reading = proof_only(@has_reading.with_item_at(@position, true))
+  @histories = proof_only(@histories.with_item_at(@position, @histories[start] + [word]))
+  @parents = proof_only(@parents.with_item_at(@position, start))
 }
 
 // Removes a reading, along with the words that no other reading has.
 pub fn Tree.drop_reading(edit self, start: Int) {
-  root = @root()
+  proved require 0 <= start <= @position, @has_reading[start]
+  proved require any other in 0..@has_reading.size { other != start and @has_reading[other] }
+  claim @words == old @words, @input == old @input, @root() == (old self).root()
+  claim @has_reading == (old @has_reading).with_item_at(start, false), @histories == old @histories
+
+  root = @position - @held_symbols()
+  @has_reading = proof_only(@has_reading.with_item_at(start, false))
   var at = start, branch_end = 0
   loop {
+    invariant @has_shape() and @root() == root and root <= at <= @position
+    invariant @has_true_words()
+    invariant @counts_branches(at, branch_end)
+    decreases at
+
+    // Some reading always survives, so this stops at the root or before it.
+    proof root_has_branch(@parents, @has_reading, root)
     edit boundary = @boundaries[at - root]
     boundary.branches -= 1
     boundary.ends ^= branch_end
-
-    // Some reading always survives, so this stops at the root or before it.
     if boundary.branches > 0 { return }
     (at, branch_end) = (boundary.start, at)
+    proof after_new_parent(@parents, branch_end, no_parent)
+    @parents = proof_only(@parents.with_item_at(branch_end, no_parent))
   }
 }
 
 // Moves the root forward for as long as its only branch is a whole word.
 pub fn Tree.release_settled_words(edit self, edit released: List<Size>) {
+  claim @words == old @words, @input == old @input
+  claim @has_reading == old @has_reading, @histories == old @histories
+  claim @is_undecided()
+  claim (old released).is_prefix_of(released)
+    and @settled() == (old self).settled() + released[old released.size..]
+
   while @boundaries[0].branches == 1 and @boundaries[0].ends != 0 {
-    word_size = @boundaries[0].ends - @root()
-    for _ in 0..word_size { @boundaries.pop_front() }
+    invariant @has_shape() and @has_true_words() and @counts_branches(no_parent, 0)
+    invariant (old released).is_prefix_of(released)
+      and @settled() == (old self).settled() + released[old released.size..]
+    decreases @boundaries.size
+
+    root = @position - @held_symbols()
+    next_root = @boundaries[0].ends
+    proof xor_of_few(@parents, root)
+    proof only_child(@parents, @has_reading, root, next_root)
+    proof after_new_parent(@parents, next_root, no_parent)
+    spec before = @boundaries.items()
+    for count in 0..next_root - root {
+      invariant @boundaries.items() == before[count..]
+
+      @boundaries.pop_front()
+    }
+
+    @parents = proof_only(@parents.with_item_at(next_root, no_parent))
     released.push(@boundaries[0].word)
   }
-}
 
-// Returns the root's position in the message.
-fn Tree.root(self) -> Int { @position - @held_symbols() }
+  proof xor_of_few(@parents, @root())
+}

@@ -1,7 +1,7 @@
 // A prefix tree of a table's words. The search for ambiguity uses it to find the words that overlap
 // a leftover ending, and the decoder uses it to follow a word one symbol at a time.
 
-import ./terms { begins_word, is_partial_word }
+import ./terms { begins_word, is_partial_word, is_word }
 
 part proofs/trie
 
@@ -108,9 +108,7 @@ pub fn Trie.child(self, node: Size, symbol: T) -> Size? {
 // Returns the first word that's exactly this node's prefix.
 pub fn Trie.word_at(self, node: Size) -> Size? {
   claim if result is some(word) { word < @words.size and @words[word] == @prefix(node) }
-  claim if @has_node(node) and result is none {
-    every word in @words { word != @prefix(node) }
-  }
+  claim if @has_node(node) and result is none { not is_word(@words, @prefix(node)) }
 
   @nodes[node].ending.first()
 }
