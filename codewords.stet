@@ -9,7 +9,9 @@ import ./src/decoder
 import ./src/kraft
 import ./src/lookahead
 import ./src/search { follow_leftovers }
-import ./src/terms { collide, is_sound, is_sound_below, spelling, spelling_after_push }
+import ./src/terms {
+  Message, collide, is_sound, is_sound_below, spelling, spelling_after_push, spells,
+}
 import ./src/trie { Trie }
 
 pub type Verdict<T: Key + Copy + Owned> = sound(Code<T>) | ambiguous(Ambiguity<T>)
@@ -73,6 +75,11 @@ pub fn Code.decoder(self) -> Decoder<T> {
 
 // Returns the words of a whole message.
 pub fn Code.decode(self, symbols: [T]) -> List<Size> fails DecodeError {
+  claim if succeeds { spells(@words, result, symbols) }
+  claim if fails {
+    every message: Message { not spells(@words, message.words, symbols) }
+  }
+
   var stream = @decoder()
   stream.push_all(symbols)
   stream.finish()

@@ -1,13 +1,13 @@
 // Decodes a stream in a sound code, holding rival readings until one survives.
 
 import ./terms {
-  begins_word, is_partial_word, is_sound, is_word, only_reading, spelling, spelling_after_push,
-  spells,
+  Message, begins_message, begins_word, could_be, is_message, is_partial_word, is_settled, is_sound,
+  is_word, no_empty_word, only_reading, spelling, spelling_after_push, spells,
 }
 import ./tree { Tree, reading_is_true }
 import ./trie { Trie, root }
 
-part proofs/decoder
+part proofs/decoder, proofs/settling
 
 // `unexpected_symbol` means that no message goes on with the symbol at this position, and
 // `unexpected_end` that the stream ended where every reading is in the middle of a word. A position
@@ -38,9 +38,13 @@ pub type Decoder<T: Key + Copy + Owned> {
   // The words of this message that `take_words` has returned.
   pub readonly taken: ProofOnly<List<Size>> = proof_only([]),
 }
+  // It has released each word that no continuation could change, and no other.
+  claim is_settled(@words(), @input(), @decoded())
+  claim every word: Size { not is_settled(@words(), @input(), @decoded() + [word]) }
+  // Its tables are a sound code's, and its parts agree.
   claim is_sound(@trie.words), @tree.words == @trie.words, @position == @tree.position
   claim @taken + @released == @tree.settled(), @tree.is_undecided()
-  claim lists_readings(@trie, @tree, @readings)
+  claim lists_readings(@trie, @tree, @readings), has_every_reading(@tree)
   claim every pub method { @words() == (old self).words() }
 
 // The table that it decodes by.
@@ -56,15 +60,21 @@ pub fn for_sound_code<T: Key + Copy + Owned>(take trie: Frozen<Trie<T>>) -> Deco
   proved require is_sound(trie.words)
   claim result.words() == trie.words, result.input().size == 0, result.decoded().size == 0
 
-  Decoder { tree: Tree<T>.new(trie.words), trie }
+  tree = Tree<T>.new(trie.words)
+  proof settles_exactly(trie, tree, [Reading { start: 0, node: root }])
+  Decoder { trie, tree }
 }
 
 // Reads one symbol. If no message can go on with it, the call fails and changes nothing.
 pub fn Decoder.push(edit self, symbol: T) fails DecodeError {
+  spec input = (old self).input() + [symbol]
+
+  claim succeeds == begins_message(@words(), input)
+  claim if succeeds { @input() == input and @taken == old @taken }
   claim if fails { identical(self, old self) }
-  claim if succeeds {
-    @input() == (old self).input() + [symbol] and @taken == old @taken
-  }
+  claim if fails error { error == :unexpected_symbol(@position) }
+
+  proof accepts_exactly(@trie, @tree, @readings, symbol)
 
   if @readings.all(reading => @trie.child(reading.node, symbol) is none) {
     fail :unexpected_symbol(@position)
@@ -73,12 +83,31 @@ pub fn Decoder.push(edit self, symbol: T) fails DecodeError {
   advance_readings(@trie, edit @tree, edit @readings, symbol)
   @tree.release_settled_words(edit @released)
   @position = @tree.position
+  proof keeps_every_reading(old @tree, @tree, symbol)
+  proof settles_exactly(@trie, @tree, @readings)
 }
 
 // Reads several symbols. If one fails, those before it stay read, and their words can still be
 // taken.
 pub fn Decoder.push_all(edit self, symbols: [T]) fails DecodeError {
-  for symbol in symbols { @push(symbol) }
+  spec input = (old self).input() + symbols
+
+  claim @taken == old @taken
+  claim if succeeds { @input() == input }
+  claim if fails error {
+    error == :unexpected_symbol(@position)
+      and old @position <= @position < input.size
+      and @input() == input[..@position]
+      and not begins_message(@words(), input[..@position + 1])
+  }
+
+  for at, symbol in symbols {
+    invariant @input() == (old self).input() + symbols[..at]
+    invariant @words() == (old self).words() and @taken == old @taken
+
+    prove input[..@position + 1] == @input() + [symbol]
+    @push(symbol)
+  }
 }
 
 // Returns the words that have been released since the last call. A word is released as soon as it's
@@ -102,6 +131,11 @@ pub fn Decoder.held_symbols(self) -> Size {
 // for another message. If no reading ends here, the call fails and changes nothing.
 pub fn Decoder.finish(edit self) -> List<Size> fails DecodeError {
   claim if fails { identical(self, old self) }
+  claim if fails error { error == :unexpected_end(@position) }
+  claim if fails {
+    every message: Message { not spells(@words(), message.words, @input()) }
+  }
+
   claim if succeeds { spells(@words(), old @taken + result, (old self).input()) }
   claim if succeeds { @input().size == 0 and @decoded().size == 0 }
 
@@ -128,6 +162,7 @@ fn advance_readings<T: Key + Copy + Owned>(
   claim tree.words == trie.words, tree.input == old tree.input + [symbol]
   claim tree.settled() == (old tree).settled()
   claim lists_readings(trie, tree, readings)
+  claim carries_on(old tree, tree, tree.position)
 
   spec before = readings
   spec start_tree = tree
@@ -166,6 +201,8 @@ fn advance_readings<T: Key + Copy + Owned>(
     invariant if tree.has_reading[tree.position] {
       ends_with_word_before(tree, next_start(before, at, tree.position))
     }
+
+    invariant carries_on(start_tree, tree, next_start(before, at, tree.position))
 
     reading = readings[at]
     prove trie.prefix(reading.node) + [symbol] == tree.input[reading.start..]

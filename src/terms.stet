@@ -54,6 +54,13 @@ pub proof fn only_reading<T: Key + Copy + Owned>(words: [List<T>], a: [Size], b:
   prove not collide(words, Message { words: a }.words, Message { words: b }.words)
 }
 
+pub proof fn no_empty_word<T: Key + Copy + Owned>(words: [List<T>], word: Size) {
+  require is_sound(words), word < words.size
+  claim words[word].size > 0
+
+  if words[word].size == 0 { only_reading(words, [], [word]) }
+}
+
 // Whether every string that can be read in two ways has at least this many symbols.
 pub spec fn is_sound_below<T: Key + Copy + Owned>(words: [List<T>], length: Int) -> Bool {
   every a: List<Size> {
@@ -75,4 +82,26 @@ pub spec fn is_partial_word<T: Key + Copy + Owned>(words: [List<T>], symbols: [T
 
 pub spec fn is_word<T: Key + Copy + Owned>(words: [List<T>], symbols: [T]) -> Bool {
   any word in words { word == symbols }
+}
+
+// Whether a stream that has had these symbols could turn out to be this message.
+pub spec fn could_be<T: Key + Copy + Owned>(words: [List<T>], input: [T], message: [Size]) -> Bool {
+  is_message(words, message) and input.is_prefix_of(spelling(words, message))
+}
+
+pub spec fn begins_message<T: Key + Copy + Owned>(words: [List<T>], input: [T]) -> Bool {
+  any message: Message { could_be(words, input, message.words) }
+}
+
+// Whether the input has all of these words, and no continuation could change them.
+pub spec fn is_settled<T: Key + Copy + Owned>(
+  words: [List<T>],
+  input: [T],
+  first_words: [Size],
+) -> Bool {
+  is_message(words, first_words)
+    and spelling(words, first_words).is_prefix_of(input)
+    and every message: Message {
+      if could_be(words, input, message.words) { first_words.is_prefix_of(message.words) }
+    }
 }

@@ -19,7 +19,7 @@ pub type Trie<T: Key + Copy + Owned> {
   prefixes: ProofOnly<List<List<T>>> = proof_only([[]]),  // What each node stands for.
   paths: ProofOnly<List<List<Size>>> = proof_only([]),    // The nodes that each word goes through.
 }
-  claim @is_valid()
+  claim @is_valid(), @words.size <= Size.largest()
 
 // Whether two strings agree until one of them runs out.
 pub spec fn overlap<T: Key + Copy + Owned>(a: [T], b: [T]) -> Bool {
@@ -61,7 +61,7 @@ pub fn Trie.new(words: [List<T>]) -> Trie<T> {
 }
 
 fn Trie.insert(edit self, word: Size, symbols: [T]) {
-  proved require word == @words.size
+  proved require word == @words.size, word < Size.largest()
   claim @words == old @words + [symbols]
 
   var node = root
