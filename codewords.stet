@@ -68,7 +68,7 @@ pub fn check<T: Key + Copy + Owned>(words: [List<T>]) -> Verdict<T> {
 // Returns a decoder for a stream. It shares the code's tables, so it's cheap to make, and may
 // outlive the code.
 pub fn Code.decoder(self) -> Decoder<T> {
-  claim result.words() == @words
+  claim result.words() == @words, result.input().size == 0, result.decoded().size == 0
 
   decoder.for_sound_code(@trie)
 }
