@@ -4,8 +4,7 @@
 // the two readings some symbols further together, so the longest doubt is a longest path of moves,
 // and a cycle of moves is a doubt that can last forever.
 
-import graph { Network }
-import ./search { Outcome }
+import ./search { Link, Outcome }
 import ./trie { Trie }
 
 // How many symbols past the end of a word a decoder may have to read before it can release the
@@ -28,29 +27,55 @@ pub fn measure<T: Key + Copy + Owned>(
 ) -> Lookahead {
   require outcome.tie is none
 
-  edges = outcome.links.map(link => (Int(link.move.rivalry), Int(link.to)))
-  network = Network.from_edges(outcome.rivalries.size, edges)
-    else panic("a graph can't have more than 2^30 leftovers or moves")
-  order = network.graph.reverse_toposort() catch graph.Cycle(_) { return :unbounded }
-
-  // For each rivalry, the most symbols past the end of the trailer that both readings can fit.
-  var doubts = List.filled(outcome.rivalries.size, Size(0))
-  for id in order {
-    leftover = outcome.rivalries[id].leftover
-
-    // Even a word that doesn't overlap the leftover keeps the trailer alive until they differ.
-    doubts[id] = trie.matching_size(leftover)
-    for edge in network.out_edges(id) {
-      link = outcome.links[edge]
-      doubts[id] = max(doubts[id], min(leftover.size, words[link.move.word].size) + doubts[link.to])
-    }
-  }
+  doubts = longest_doubts(words, trie, outcome)
 
   // After a move from an opening, the trailer is a single word. One symbol more ends its doubt.
   var needed: Size = 0
   for link in outcome.links {
-    if link.move.rivalry < words.size { needed = max(needed, doubts[link.to] + 1) }
+    if link.move.rivalry >= words.size { continue }
+    if doubts[link.to].open_links > 0 { return :unbounded }
+    needed = max(needed, doubts[link.to].symbols + 1)
   }
 
   :bounded(needed)
+}
+
+// `symbols` is the most past the end of a rivalry's trailer that both readings are known to fit.
+// That's final once none of the links from that rivalry is open, which means yet to be counted.
+type Doubt { symbols: Size = 0, open_links: Size = 0 }
+
+// Works back from the rivalries that have no moves. A link that leads into a cycle stays open.
+fn longest_doubts<T: Key + Copy + Owned>(
+  words: [List<T>],
+  trie: Trie<T>,
+  outcome: Outcome<T>,
+) -> List<Doubt> {
+  Outcome { rivalries, links, .. } = outcome
+  var doubts = List.filled(rivalries.size, Doubt {})
+  var links_into = List.filled(rivalries.size, List<Size>())
+  for edge, link in links {
+    doubts[link.move.rivalry].open_links += 1
+    links_into[link.to].push(edge)
+  }
+
+  var ready = List<Size>()
+  for id, doubt in doubts {
+    if doubt.open_links == 0 { ready.push(id) }
+  }
+
+  while ready.pop() is some(id) {
+    // Even a word that doesn't overlap the leftover keeps the trailer alive until they differ.
+    longest = max(doubts[id].symbols, trie.matching_size(rivalries[id].leftover))
+    doubts[id].symbols = longest
+    for edge in links_into[id] {
+      move = links[edge].move
+      common = min(rivalries[move.rivalry].leftover.size, words[move.word].size)
+      edit earlier = doubts[move.rivalry]
+      earlier.symbols = max(earlier.symbols, common + longest)
+      earlier.open_links -= 1
+      if earlier.open_links == 0 { ready.push(move.rivalry) }
+    }
+  }
+
+  doubts
 }
