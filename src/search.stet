@@ -9,7 +9,7 @@
 import ./terms { Message, collide, is_message, is_sound, is_sound_below, spelling }
 import ./trie { Trie, overlap }
 
-part proofs/no_miss, proofs/retrace
+part proofs/links, proofs/no_miss, proofs/retrace
 
 // The trailer of one rivalry takes a word.
 pub data Move { rivalry: Size, word: Size }
@@ -49,7 +49,7 @@ pub fn follow_leftovers<T: Key + Copy + Owned>(words: [List<T>], trie: Trie<T>) 
   claim if result.tie is some(tie) {
     result.can_retrace(words, tie) and is_sound_below(words, result.rivalries[tie.rivalry].length)
   } else {
-    is_sound(words)
+    is_sound(words) and result.is_complete(words)
   }
 
   var search = Search<T>.new(words)
@@ -70,6 +70,7 @@ pub fn follow_leftovers<T: Key + Copy + Owned>(words: [List<T>], trie: Trie<T>) 
     }
 
     proof stays_followed(words, popped.rivalries, search.rivalries)
+    proof stays_linked(words, popped, search)
   }
 
   proof sound_when_all_expanded(words, search.rivalries)
@@ -79,6 +80,7 @@ pub fn follow_leftovers<T: Key + Copy + Owned>(words: [List<T>], trie: Trie<T>) 
 fn is_shorter(a: Queued, b: Queued) -> Bool { a.length < b.length }
 
 fn Search.new(words: [List<T>]) -> Search<T> {
+  proved require every word in words { word.size > 0 }
   claim result.is_valid(words), result.has_lost_nothing(words)
   claim is_heap(result.queue.items(), is_shorter)
 
@@ -104,7 +106,7 @@ fn Search.try_moves(edit self, words: [List<T>], trie: Trie<T>, id: Size) -> Mov
   claim if result is some(tie) {
     tie.rivalry == id and is_tie(words, @rivalries, tie)
   } else {
-    is_expanded(words, @rivalries, id)
+    is_expanded(words, @rivalries, id) and is_linked(words, @links, id, @rivalries[id].leftover)
   }
 
   Rivalry { leftover, length, .. } = @rivalries[id]
@@ -114,6 +116,7 @@ fn Search.try_moves(edit self, words: [List<T>], trie: Trie<T>, id: Size) -> Mov
     invariant @rivalries[id].leftover == leftover and @rivalries[id].length == length
     invariant @extends(old self) and is_heap(@queue.items(), is_shorter)
     invariant every done in candidates[..at] { is_followed(words, @rivalries, id, done) }
+    invariant every done in candidates[..at] { done == id or has_link(@links, id, done) }
 
     // In an opening, the leader's own word would give the same reading and not a rival.
     if word == id { continue }
@@ -151,6 +154,18 @@ fn Search.reach(edit self, take rivalry: Rivalry<T>) -> Size {
   @queue.push(Queued { length: rivalry.length, rivalry: id }, is_shorter)
   if is_new { @rivalries.push(rivalry) } else { @rivalries[id] = rivalry }
   id
+}
+
+// Whether a trailer that takes this word turns one leftover into the other.
+pub spec fn leaves<T: Key + Copy + Owned>(before: [T], word: [T], after: [T]) -> Bool {
+  if word.size > before.size { word == before + after } else { before == word + after }
+}
+
+// Whether the links are exactly the moves that the rivalries allow.
+pub spec fn Outcome.is_complete(self, words: [List<T>]) -> Bool {
+  are_reachable(words, @rivalries)
+    and are_true_links(words, @rivalries, @links)
+    and every id, rivalry in @rivalries { is_linked(words, @links, id, rivalry.leftover) }
 }
 
 // Whether this move is a tie, and the moves that led to it were recorded truly.

@@ -55,7 +55,11 @@ spec fn Search.is_queued(self, id: Int) -> Bool {
 }
 
 spec fn Search.has_lost_nothing(self, words: [List<T>]) -> Bool {
-  every id in 0..@rivalries.size { @is_queued(id) or is_expanded(words, @rivalries, id) }
+  every id in 0..@rivalries.size {
+    @is_queued(id)
+      or (is_expanded(words, @rivalries, id)
+        and is_linked(words, @links, id, @rivalries[id].leftover))
+  }
 }
 
 // Each earlier rivalry is still there, and is no longer than it was.
@@ -69,6 +73,7 @@ spec fn improves<T: Key + Copy + Owned>(earlier: [Rivalry<T>], later: [Rivalry<T
 // queued.
 spec fn Search.extends(self, earlier: Search<T>) -> Bool {
   improves(earlier.rivalries, @rivalries)
+    and earlier.links.is_prefix_of(@links)
     and (every entry in earlier.queue.items() { @queue.items().has(entry) })
     and every id, rivalry in @rivalries {
       @is_queued(id)

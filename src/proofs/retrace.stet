@@ -6,13 +6,14 @@ part of search
 // Each rivalry is an opening, or follows from another by its last move.
 spec fn are_reachable<T: Key + Copy + Owned>(words: [List<T>], rivalries: [Rivalry<T>]) -> Bool {
   words.size <= rivalries.size and every id, rivalry in rivalries {
-    if rivalry.last_move is some(move) {
-      id >= words.size
-        and is_legal(words, rivalries, move)
-        and follows(rivalries[move.rivalry], words[move.word], rivalry)
-    } else {
-      id < words.size and rivalry.leftover == words[id] and rivalry.length == words[id].size
-    }
+    0 < rivalry.leftover.size <= rivalry.length
+      and if rivalry.last_move is some(move) {
+        id >= words.size
+          and is_legal(words, rivalries, move)
+          and follows(rivalries[move.rivalry], words[move.word], rivalry)
+      } else {
+        id < words.size and rivalry.leftover == words[id] and rivalry.length == words[id].size
+      }
   }
 }
 
@@ -45,9 +46,11 @@ spec fn follows<T: Key + Copy + Owned>(before: Rivalry<T>, word: [T], after: Riv
 }
 
 spec fn Search.is_valid(self, words: [List<T>]) -> Bool {
-  are_reachable(words, @rivalries) and every leftover, id in @ids {
-    words.size <= id < @rivalries.size and @rivalries[id].leftover == leftover
-  }
+  are_reachable(words, @rivalries)
+    and are_true_links(words, @rivalries, @links)
+    and every leftover, id in @ids {
+      words.size <= id < @rivalries.size and @rivalries[id].leftover == leftover
+    }
 }
 
 // From this rivalry, these further words bring the two readings level within `limit` symbols.
