@@ -23,6 +23,7 @@ pub type Code<T: Key + Copy + Owned> {
   trie: Frozen<Trie<T>>,
 }
   claim is_sound(@words), @trie.words == @words
+  claim @lookahead.is_exact_for(@words)
 
 pub type Lookahead = lookahead.Lookahead
 pub type Decoder<T: Key + Copy + Owned> = decoder.Decoder<T>

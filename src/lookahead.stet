@@ -4,8 +4,13 @@
 // the two readings some symbols further together, so the longest doubt is a longest path of moves,
 // and a cycle of moves is a doubt that can last forever.
 
-import ./search { Link, Outcome }
-import ./trie { Trie }
+import ./search { Link, Move, Outcome, Rivalry, leaves }
+import ./terms {
+  Message, agree_for, are_rivals, begins_word, is_enough_lookahead, is_message, spelling,
+}
+import ./trie { Trie, overlap }
+
+part proofs/lookahead
 
 // How many symbols past the end of a word a decoder may have to read before it can release the
 // word. A bound is exact, in that some stream needs all of it, and it's 0 only for a prefix code.
@@ -20,23 +25,51 @@ Lookahead is Shown {
   }
 }
 
+// Whether this is the least lookahead that's enough for these words, or none is enough.
+pub spec fn Lookahead.is_exact_for<T: Key + Copy + Owned>(self, words: [List<T>]) -> Bool {
+  match self {
+    :bounded(symbols) => is_enough_lookahead(words, symbols)
+      and every fewer in 0..symbols { not is_enough_lookahead(words, fewer) }
+    :unbounded => every symbols: Size { not is_enough_lookahead(words, symbols) }
+  }
+}
+
 pub fn measure<T: Key + Copy + Owned>(
   words: [List<T>],
   trie: Trie<T>,
   outcome: Outcome<T>,
 ) -> Lookahead {
-  require outcome.tie is none
+  proved require trie.words == words, outcome.is_complete(words)
+  claim result.is_exact_for(words)
 
   doubts = longest_doubts(words, trie, outcome)
 
   // After a move from an opening, the trailer is a single word. One symbol more ends its doubt.
   var needed: Size = 0
-  for link in outcome.links {
+  for at, link in outcome.links {
+    invariant every done in outcome.links[..at] { outlasts(needed, doubts, done, words.size) }
+    invariant every fewer in 0..needed { not is_enough_lookahead(words, fewer) }
+
     if link.move.rivalry >= words.size { continue }
-    if doubts[link.to].open_links > 0 { return :unbounded }
-    needed = max(needed, doubts[link.to].symbols + 1)
+    spec leftover = outcome.rivalries[link.to].leftover
+    doubt = doubts[link.to]
+    if doubt.open_links > 0 {
+      prove every symbols: Size { not is_enough_lookahead(words, symbols) } by {
+        longer = doubt_beyond(words, outcome, doubts, link.to, symbols)
+        needs_more(words, link.move, leftover, longer, symbols)
+      }
+
+      return :unbounded
+    }
+
+    prove every fewer in 0..doubt.symbols + 1 { not is_enough_lookahead(words, fewer) } by {
+      needs_more(words, link.move, leftover, doubt.symbols, fewer)
+    }
+
+    needed = max(needed, doubt.symbols + 1)
   }
 
+  proof needs_no_more(words, outcome, doubts, needed)
   :bounded(needed)
 }
 
@@ -50,31 +83,113 @@ fn longest_doubts<T: Key + Copy + Owned>(
   trie: Trie<T>,
   outcome: Outcome<T>,
 ) -> List<Doubt> {
+  proved require trie.words == words, outcome.is_complete(words)
+  claim are_longest(words, outcome, result)
+
   Outcome { rivalries, links, .. } = outcome
-  var doubts = List.filled(rivalries.size, Doubt {})
-  var links_into = List.filled(rivalries.size, List<Size>())
-  for edge, link in links {
-    doubts[link.move.rivalry].open_links += 1
-    links_into[link.to].push(edge)
+  links_into = group_by_target(links, rivalries.size)
+  var doubts = open_doubts(links, rivalries.size), ready = List<Size>()
+  for at, doubt in doubts {
+    invariant every id in ready { id < at }
+    invariant every id in 0..doubts.size {
+      ready.count_of(Size(id)) == Int(id < at and doubts[id].open_links == 0)
+    }
+
+    if doubt.open_links == 0 { ready.push(at) }
   }
 
-  var ready = List<Size>()
-  for id, doubt in doubts {
-    if doubt.open_links == 0 { ready.push(id) }
+  // Where each link is from, or -1 once it's counted, and which rivalries have been popped.
+  spec var sources = sources_of(links)
+  spec var is_done = doubts.map(_ => false)
+  prove every rivalry in rivalries { can_last(words, rivalry.leftover, 0) } by {
+    lasts_with(words, rivalry.leftover, [], [], 0)
   }
 
   while ready.pop() is some(id) {
+    invariant is_worklist(ready, doubts, sources, is_done)
+    invariant are_right_so_far(words, outcome, doubts, sources, is_done)
+    invariant every edge, link in links { (sources[edge] < 0) == is_done[link.to] }
+    decreases is_done.count_of(false)
+
+    prove not is_done[id] and doubts[id].open_links == 0
+
     // Even a word that doesn't overlap the leftover keeps the trailer alive until they differ.
-    longest = max(doubts[id].symbols, trie.matching_size(rivalries[id].leftover))
+    leftover = rivalries[id].leftover
+    matching = trie.matching_size(leftover)
+    proof lasts_while_matching(words, leftover, matching)
+    longest = max(doubts[id].symbols, matching)
+    prove matches_at_most(words, leftover, longest)
     doubts[id].symbols = longest
-    for edge in links_into[id] {
+    spec is_done = is_done.with_item_at(id, true)
+    for at, edge in links_into[id] {
+      invariant is_worklist(ready, doubts, sources, is_done) and doubts[id].symbols == longest
+      invariant are_right_so_far(words, outcome, doubts, sources, is_done)
+      invariant every other, link in links {
+        link.to == id or (sources[other] < 0) == is_done[link.to]
+      }
+
+      invariant every i, other in links_into[id] { (sources[other] < 0) == (i < at) }
+
       move = links[edge].move
+      prove sources[edge] == move.rivalry and sources.count_of(move.rivalry) > 0
+      proof lasts_longer_before(
+        words,
+        rivalries[move.rivalry].leftover,
+        move.word,
+        leftover,
+        longest,
+      )
       common = min(rivalries[move.rivalry].leftover.size, words[move.word].size)
       edit earlier = doubts[move.rivalry]
       earlier.symbols = max(earlier.symbols, common + longest)
       earlier.open_links -= 1
       if earlier.open_links == 0 { ready.push(move.rivalry) }
+      spec sources = sources.with_item_at(edge, -1)
     }
+  }
+
+  prove every id, doubt in doubts { is_done[id] == (doubt.open_links == 0) }
+  prove every edge, link in links { sources[edge] < 0 or sources.count_of(link.move.rivalry) > 0 }
+  prove every id, doubt in doubts {
+    doubt.open_links == 0 or any link in links { stays_open(doubts, id, link) }
+  } by {
+    prove stays_open(doubts, id, links[sources.find(id) else never])
+  }
+
+  doubts
+}
+
+// Returns the positions of the links that lead to each rivalry.
+fn group_by_target(links: [Link], rivalry_count: Size) -> List<List<Size>> {
+  proved require every link in links { link.to < rivalry_count }
+  claim result.size == rivalry_count, lists_links(result, links, links.size)
+
+  var links_into = List.filled(rivalry_count, List<Size>())
+  for edge, link in links {
+    invariant links_into.size == rivalry_count and lists_links(links_into, links, edge)
+
+    links_into[link.to].push(edge)
+  }
+
+  links_into
+}
+
+// Returns each rivalry's doubt before any link is counted.
+fn open_doubts(links: [Link], rivalry_count: Size) -> List<Doubt> {
+  proved require every link in links { link.move.rivalry < rivalry_count }
+  claim result.size == rivalry_count
+  claim every id, doubt in result {
+    doubt.symbols == 0 and doubt.open_links == sources_of(links).count_of(id)
+  }
+
+  var doubts = List.filled(rivalry_count, Doubt {})
+  for at, link in links {
+    invariant doubts.size == rivalry_count
+    invariant every id, doubt in doubts {
+      doubt.symbols == 0 and doubt.open_links == sources_of(links)[..at].count_of(id)
+    }
+
+    doubts[link.move.rivalry].open_links += 1
   }
 
   doubts

@@ -105,3 +105,31 @@ pub spec fn is_settled<T: Key + Copy + Owned>(
       if could_be(words, input, message.words) { first_words.is_prefix_of(message.words) }
     }
 }
+
+// Whether two strings both have this many symbols, and those are the same.
+pub spec fn agree_for<T: Key + Copy + Owned>(a: [T], b: [T], symbols: Int) -> Bool {
+  0 <= symbols <= min(a.size, b.size) and a[..symbols] == b[..symbols]
+}
+
+// Whether two messages begin with different words, but look alike for this many symbols past the
+// end of a's.
+pub spec fn are_rivals<T: Key + Copy + Owned>(
+  words: [List<T>],
+  a: [Size],
+  b: [Size],
+  symbols: Int,
+) -> Bool {
+  is_message(words, a)
+    and is_message(words, b)
+    and a.size > 0
+    and b.size > 0
+    and a[0] != b[0]
+    and agree_for(spelling(words, a), spelling(words, b), words[a[0]].size + symbols)
+}
+
+// Whether this many symbols past the end of a word always tell it from every other.
+pub spec fn is_enough_lookahead<T: Key + Copy + Owned>(words: [List<T>], symbols: Int) -> Bool {
+  every a: Message {
+    every b: Message { not are_rivals(words, a.words, b.words, symbols) }
+  }
+}
