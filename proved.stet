@@ -1,7 +1,10 @@
 // Rules that take several calls, proved of the calls that a user would make.
 
 import ./codewords { Code, encode }
-import ./src/terms { Message, could_be, only_reading, spelling }
+import ./src/terms {
+  Message, are_rivals, could_be, is_enough_lookahead, is_settled, no_empty_word, only_reading,
+  spelling, spelling_after_push, spelling_splits,
+}
 
 // A message decodes to exactly the words that spelled it.
 pub fn decoding_undoes_encoding<T: Key + Copy + Owned>(code: Code<T>, message: [Size]) -> Bool {
@@ -15,8 +18,8 @@ pub fn decoding_undoes_encoding<T: Key + Copy + Owned>(code: Code<T>, message: [
   decoded == message
 }
 
-// So does one that arrives a symbol at a time. No symbol is refused, and the words that have been
-// taken are always the message's first ones.
+// So does one that arrives a symbol at a time. No symbol is refused, the words that have been
+// taken are always the message's first ones, and each is released within the code's lookahead.
 pub fn streaming_undoes_encoding<T: Key + Copy + Owned>(code: Code<T>, message: [Size]) -> Bool {
   require message.all(word => word < code.words.size)
   claim succeeds and result
@@ -32,10 +35,48 @@ pub fn streaming_undoes_encoding<T: Key + Copy + Owned>(code: Code<T>, message: 
     decoder.push(symbol)
     taken.extend(decoder.take_words())
     if taken != message.first_items(taken.size) { return false }
+    if code.lookahead is :bounded(bound) and message.get(taken.size) is some(held) {
+      proof no_empty_word(code.words, held)
+      proof settles_in_time(code.words, decoder.input(), message, taken.size, bound)
+      if decoder.held_symbols() >= code.words[held].size + bound { return false }
+    }
   }
 
   prove spelling(code.words, sent.words) == decoder.input()
   taken.extend(decoder.finish())
   proof only_reading(code.words, taken, message)
   taken == message
+}
+
+// Once the input has a message's next word and enough symbols after it, that word is settled too.
+proof fn settles_in_time<T: Key + Copy + Owned>(
+  words: [List<T>],
+  input: [T],
+  message: [Size],
+  count: Int,
+  bound: Int,
+) {
+  require 0 <= count < message.size, could_be(words, input, message), words[message[count]].size > 0
+  require is_settled(words, input, message[..count]), bound >= 0, is_enough_lookahead(words, bound)
+  claim if input.size
+      >= spelling(words, message[..count]).size + words[message[count]].size + bound {
+    is_settled(words, input, message[..count] + [message[count]])
+  }
+
+  (settled, next) = (message[..count], message[count])
+  start = spelling(words, settled).size
+  size = words[next].size + bound
+  if input.size < start + size { return }
+  spelling_splits(words, message, count)
+  spelling_after_push(words, settled, next)
+  rest = Message { words: message[count..] }
+  prove spelling(words, rest.words)[..size] == input[start..start + size]
+  prove every other: Message {
+    if could_be(words, input, other.words) { (settled + [next]).is_prefix_of(other.words) }
+  } by {
+    spelling_splits(words, other.words, count)
+    other_rest = Message { words: other.words[count..] }
+    prove spelling(words, other_rest.words)[..size] == input[start..start + size]
+    prove not are_rivals(words, rest.words, other_rest.words, bound)
+  }
 }

@@ -39,6 +39,13 @@ pub proof fn spelling_after_push<T: Key + Copy + Owned>(
   if message.size > 0 { spelling_after_push(words, message[1..], word) }
 }
 
+pub proof fn spelling_splits<T: Key + Copy + Owned>(words: [List<T>], message: [Size], at: Int) {
+  require is_message(words, message), 0 <= at <= message.size
+  claim spelling(words, message) == spelling(words, message[..at]) + spelling(words, message[at..])
+
+  if at > 0 { spelling_splits(words, message[1..], at - 1) }
+}
+
 // Whether every message can be read in only one way.
 pub spec fn is_sound<T: Key + Copy + Owned>(words: [List<T>]) -> Bool {
   every a: Message {
