@@ -5,6 +5,8 @@
 
 pub module
 
+must terminate
+
 import ./src/decoder
 import ./src/kraft
 import ./src/lookahead
@@ -49,6 +51,8 @@ pub fn check<T: Key + Copy + Owned>(words: [List<T>]) -> Verdict<T> {
       and is_sound_below(words, found.symbols.size)
   }
 
+  claim terminates
+
   if words.find_where(word => word.is_empty()) is some(empty) {
     return :ambiguous(Ambiguity { symbols: [], first: [], second: [empty] })
   }
@@ -80,6 +84,8 @@ pub fn Code.decode(self, symbols: [T]) -> List<Size> fails DecodeError {
   claim if fails {
     every message: Message { not spells(@words, message.words, symbols) }
   }
+
+  claim terminates
 
   var stream = @decoder()
   stream.push_all(symbols)

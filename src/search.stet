@@ -9,7 +9,7 @@
 import ./terms { Message, collide, is_message, is_sound, is_sound_below, spelling }
 import ./trie { Trie, overlap }
 
-part proofs/links, proofs/no_miss, proofs/retrace
+part proofs/ending, proofs/links, proofs/no_miss, proofs/retrace
 
 // The trailer of one rivalry takes a word.
 pub data Move { rivalry: Size, word: Size }
@@ -56,6 +56,7 @@ pub fn follow_leftovers<T: Key + Copy + Owned>(words: [List<T>], trie: Trie<T>) 
   while search.queue.pop(is_shorter) is some(next) {
     invariant search.is_valid(words) and search.has_lost_nothing(words)
     invariant is_heap(search.queue.items(), is_shorter)
+    decreases (unseen_endings(words, search.ids), search.total_length(), search.queue.items().size)
 
     // A shorter way to this rivalry was found after it was queued.
     if next.length != search.rivalries[next.rivalry].length { continue }
@@ -90,6 +91,7 @@ fn Search.new(words: [List<T>]) -> Search<T> {
     invariant is_heap(search.queue.items(), is_shorter)
       and every at in 0..id { search.is_queued(at) }
 
+    proof leaves_ending(words, [], id, word)
     search.rivalries.push(Rivalry { leftover: word, length: word.size, last_move: none })
     search.queue.push(Queued { length: word.size, rivalry: id }, is_shorter)
   }
@@ -103,6 +105,7 @@ fn Search.try_moves(edit self, words: [List<T>], trie: Trie<T>, id: Size) -> Mov
   proved require trie.words == words, @is_valid(words)
   proved require is_heap(@queue.items(), is_shorter)
   claim @is_valid(words), @extends(old self), is_heap(@queue.items(), is_shorter)
+  claim @has_no_more_work(words, old self)
   claim if result is some(tie) {
     tie.rivalry == id and is_tie(words, @rivalries, tie)
   } else {
@@ -117,6 +120,7 @@ fn Search.try_moves(edit self, words: [List<T>], trie: Trie<T>, id: Size) -> Mov
     invariant @extends(old self) and is_heap(@queue.items(), is_shorter)
     invariant every done in candidates[..at] { is_followed(words, @rivalries, id, done) }
     invariant every done in candidates[..at] { done == id or has_link(@links, id, done) }
+    invariant @has_no_more_work(words, old self)
 
     // In an opening, the leader's own word would give the same reading and not a rival.
     if word == id { continue }
@@ -130,8 +134,9 @@ fn Search.try_moves(edit self, words: [List<T>], trie: Trie<T>, id: Size) -> Mov
     }
 
     prove follows(@rivalries[id], symbols, next)
+    proof leaves_ending(words, leftover, word, next.leftover)
     spec earlier = @rivalries
-    to = @reach(next)
+    to = @reach(next, proof_only(words))
     proof stays_followed(words, earlier, @rivalries)
     prove records(@rivalries[id], symbols, @rivalries[to])
     @links.push(Link { move, to })
@@ -147,8 +152,20 @@ fn leftover_after<T: Key + Copy + Owned>(leftover: [T], word: [T]) -> [T] {
 
 // Queues a rivalry, unless its leftover has been reached by a string that's no longer. Returns the
 // id for that leftover.
-fn Search.reach(edit self, take rivalry: Rivalry<T>) -> Size {
+fn Search.reach(edit self, take rivalry: Rivalry<T>, words: ProofOnly<List<List<T>>>) -> Size {
+  proved require @is_valid(words), is_heap(@queue.items(), is_shorter)
+  proved require is_reachable(words, @rivalries, words.size, rivalry)
+  claim @is_valid(words), is_heap(@queue.items(), is_shorter), @links == old @links
+  claim @extends(old self), @has_no_more_work(words, old self)
+  claim words.size <= result < @rivalries.size
+    and @rivalries[result].leftover == rivalry.leftover
+    and @rivalries[result].length <= rivalry.length
+  claim every id, earlier in old @rivalries {
+    @rivalries[id].length >= min(earlier.length, rivalry.length)
+  }
+
   id = @ids.get_or_insert(rivalry.leftover, @rivalries.size)
+  proof fewer_unseen(words, old @ids, @ids, rivalry.leftover)
   is_new = id == @rivalries.size
   if not is_new and @rivalries[id].length <= rivalry.length { return id }
   @queue.push(Queued { length: rivalry.length, rivalry: id }, is_shorter)
@@ -184,6 +201,7 @@ pub fn Outcome.tied_readings(self, words: [List<T>], tie: Move) -> (List<Size>, 
   while @rivalries[id].last_move is some(move) {
     invariant id < @rivalries.size and trailer.size > 0 and trailer[trailer.size - 1] != id
     invariant end_level(words, @rivalries[id], leader.reversed(), trailer.reversed(), limit)
+    decreases @rivalries[id].length - @rivalries[id].leftover.size
 
     id = move.rivalry
 

@@ -3,18 +3,27 @@
 // opening.
 part of search
 
-// Each rivalry is an opening, or follows from another by its last move.
 spec fn are_reachable<T: Key + Copy + Owned>(words: [List<T>], rivalries: [Rivalry<T>]) -> Bool {
-  words.size <= rivalries.size and every id, rivalry in rivalries {
-    0 < rivalry.leftover.size <= rivalry.length
-      and if rivalry.last_move is some(move) {
-        id >= words.size
-          and is_legal(words, rivalries, move)
-          and follows(rivalries[move.rivalry], words[move.word], rivalry)
-      } else {
-        id < words.size and rivalry.leftover == words[id] and rivalry.length == words[id].size
-      }
-  }
+  words.size <= rivalries.size
+    and every id, rivalry in rivalries { is_reachable(words, rivalries, id, rivalry) }
+}
+
+// The rivalry is an opening, or follows from another by its last move.
+spec fn is_reachable<T: Key + Copy + Owned>(
+  words: [List<T>],
+  rivalries: [Rivalry<T>],
+  id: Int,
+  rivalry: Rivalry<T>,
+) -> Bool {
+  0 < rivalry.leftover.size <= rivalry.length
+    and is_ending(words, rivalry.leftover)
+    and if rivalry.last_move is some(move) {
+      id >= words.size
+        and is_legal(words, rivalries, move)
+        and follows(rivalries[move.rivalry], words[move.word], rivalry)
+    } else {
+      0 <= id < words.size and rivalry.leftover == words[id] and rivalry.length == words[id].size
+    }
 }
 
 spec fn is_legal<T: Key + Copy + Owned>(
