@@ -5,10 +5,12 @@
 
 pub module
 
+must only panic explicitly
 must terminate
 
 import ./src/decoder
 import ./src/kraft
+import ./src/limits { too_many_symbols }
 import ./src/lookahead
 import ./src/search { follow_leftovers }
 import ./src/terms {
@@ -52,6 +54,7 @@ pub fn check<T: Key + Copy + Owned>(words: [List<T>]) -> Verdict<T> {
   }
 
   claim terminates
+  claim never panics except [too_many_symbols]
 
   if words.find_where(word => word.is_empty()) is some(empty) {
     return :ambiguous(Ambiguity { symbols: [], first: [], second: [empty] })
@@ -86,6 +89,7 @@ pub fn Code.decode(self, symbols: [T]) -> List<Size> fails DecodeError {
   }
 
   claim terminates
+  claim never panics except [too_many_symbols]
 
   var stream = @decoder()
   stream.push_all(symbols)

@@ -1,5 +1,6 @@
 // Decodes a stream in a sound code, holding rival readings until one survives.
 
+import ./limits { too_many_symbols }
 import ./terms {
   Message, begins_message, begins_word, could_be, is_message, is_partial_word, is_settled, is_sound,
   is_word, no_empty_word, only_reading, spelling, spelling_after_push, spells,
@@ -73,6 +74,8 @@ pub fn Decoder.push(edit self, symbol: T) fails DecodeError {
   claim if succeeds { @input() == input and @taken == old @taken }
   claim if fails { identical(self, old self) }
   claim if fails error { error == :unexpected_symbol(@position) }
+  claim terminates
+  claim never panics except [too_many_symbols]
 
   proof accepts_exactly(@trie, @tree, @readings, symbol)
 
@@ -138,6 +141,8 @@ pub fn Decoder.finish(edit self) -> List<Size> fails DecodeError {
 
   claim if succeeds { spells(@words(), old @taken + result, (old self).input()) }
   claim if succeeds { @input().size == 0 and @decoded().size == 0 }
+  claim terminates
+  claim never panics
 
   if not @tree.is_at_boundary() { fail :unexpected_end(@position) }
   drop_unfinished_readings(proof_only(@trie), edit @tree, @readings)

@@ -4,6 +4,7 @@
 // the two readings some symbols further together, so the longest doubt is a longest path of moves,
 // and a cycle of moves is a doubt that can last forever.
 
+import ./limits { add_lengths }
 import ./search { Link, Move, Outcome, Rivalry, leaves }
 import ./terms {
   Message, agree_for, are_rivals, begins_word, is_enough_lookahead, is_message, spelling,
@@ -66,7 +67,7 @@ pub fn measure<T: Key + Copy + Owned>(
       needs_more(words, link.move, leftover, doubt.symbols, fewer)
     }
 
-    needed = max(needed, doubt.symbols + 1)
+    needed = max(needed, add_lengths(doubt.symbols, 1))
   }
 
   proof needs_no_more(words, outcome, doubts, needed)
@@ -141,7 +142,7 @@ fn longest_doubts<T: Key + Copy + Owned>(
       )
       common = min(rivalries[move.rivalry].leftover.size, words[move.word].size)
       edit earlier = doubts[move.rivalry]
-      earlier.symbols = max(earlier.symbols, common + longest)
+      earlier.symbols = max(earlier.symbols, add_lengths(common, longest))
       earlier.open_links -= 1
       if earlier.open_links == 0 { ready.push(move.rivalry) }
       spec sources = sources.with_item_at(edge, -1)

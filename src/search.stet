@@ -6,6 +6,7 @@
 // can use up a leftover with nothing to spare. Every leftover is the ending of a word, so the
 // search ends.
 
+import ./limits { add_lengths }
 import ./terms { Message, collide, is_message, is_sound, is_sound_below, spelling }
 import ./trie { Trie, overlap }
 
@@ -102,7 +103,7 @@ fn Search.new(words: [List<T>]) -> Search<T> {
 // Records where each of a rivalry's moves leads, but stops at one that ties, and returns it.
 fn Search.try_moves(edit self, words: [List<T>], trie: Trie<T>, id: Size) -> Move? {
   from words
-  proved require trie.words == words, @is_valid(words)
+  proved require trie.words == words, @is_valid(words), id < @rivalries.size
   proved require is_heap(@queue.items(), is_shorter)
   claim @is_valid(words), @extends(old self), is_heap(@queue.items(), is_shorter)
   claim @has_no_more_work(words, old self)
@@ -129,7 +130,7 @@ fn Search.try_moves(edit self, words: [List<T>], trie: Trie<T>, id: Size) -> Mov
     if symbols.size == leftover.size { return move }
     next = Rivalry {
       leftover: leftover_after(leftover, symbols),
-      length: length + max(symbols.size - leftover.size, 0),
+      length: add_lengths(length, max(symbols.size - leftover.size, 0)),
       last_move: move,
     }
 

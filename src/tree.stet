@@ -5,6 +5,7 @@
 // the end of the last word that was released, and the next word is released once every reading goes
 // through it.
 
+import ./limits { too_many_symbols }
 import ./terms { spelling, spelling_after_push, spells }
 
 part proofs/tree
@@ -76,7 +77,7 @@ pub fn Tree.advance(edit self, symbol: ProofOnly<T>) {
   claim @has_reading == old @has_reading + [false], @histories == old @histories + [[]]
 
   proof xor_after_push(@parents)
-  @position += 1
+  @position = @position.checked_add(1) else too_many_symbols()
   @boundaries.push_back(Boundary {})
   @input = proof_only(@input + [symbol])
   @has_reading = proof_only(@has_reading + [false])
@@ -95,6 +96,7 @@ pub fn Tree.end_word(edit self, word: Size, start: Int) {
   proof reading_is_true(self, start)
   proof spelling_after_push(@words, @histories[start], word)
   proof after_new_parent(@parents, @position, start)
+  proof few_children(@parents, start)
   root = @position - @held_symbols()
   @boundaries[@position - root] = Boundary { word, start, branches: 1 }
   edit before = @boundaries[start - root]

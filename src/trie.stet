@@ -99,23 +99,26 @@ fn Trie.insert(edit self, word: Size, symbols: [T]) {
 pub fn Trie.child(self, node: Size, symbol: T) -> Size? {
   spec longer = @prefix(node) + [symbol]
 
-  claim if @has_node(node) { (result is not none) == begins_word(@words, longer) }
-  claim if @has_node(node) and result is some(next) { @has_node(next) and @prefix(next) == longer }
+  proved require @has_node(node)
+  claim (result is not none) == begins_word(@words, longer)
+  claim if result is some(next) { @has_node(next) and @prefix(next) == longer }
 
   @edges.get((node, symbol))
 }
 
 // Returns the first word that's exactly this node's prefix.
 pub fn Trie.word_at(self, node: Size) -> Size? {
+  proved require @has_node(node)
   claim if result is some(word) { word < @words.size and @words[word] == @prefix(node) }
-  claim if @has_node(node) and result is none { not is_word(@words, @prefix(node)) }
+  claim if result is none { not is_word(@words, @prefix(node)) }
 
   @nodes[node].ending.first()
 }
 
 // Returns whether a longer word begins with this node's prefix.
 pub fn Trie.can_continue(self, node: Size) -> Bool {
-  claim if @has_node(node) { result == is_partial_word(@words, @prefix(node)) }
+  proved require @has_node(node)
+  claim result == is_partial_word(@words, @prefix(node))
 
   not @nodes[node].continuing.is_empty()
 }

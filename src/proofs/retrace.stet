@@ -57,6 +57,7 @@ spec fn follows<T: Key + Copy + Owned>(before: Rivalry<T>, word: [T], after: Riv
 spec fn Search.is_valid(self, words: [List<T>]) -> Bool {
   are_reachable(words, @rivalries)
     and are_true_links(words, @rivalries, @links)
+    and (every entry in @queue.items() { entry.rivalry < @rivalries.size })
     and every leftover, id in @ids {
       words.size <= id < @rivalries.size and @rivalries[id].leftover == leftover
     }

@@ -124,6 +124,16 @@ proof fn after_new_parent(parents: [Int], child: Int, parent: Int) {
   }
 }
 
+// A boundary's children come after it, which limits how many it can have.
+proof fn few_children(parents: [Int], parent: Int) {
+  require 0 <= parent < parents.size, every at in 0..parent { parents[at] != parent }
+  claim parents.count_of(parent) <= parents.size - parent
+
+  prove parents[..parent].count_of(parent) == 0
+  prove parents.count_of(parent)
+    == parents[..parent].count_of(parent) + parents[parent..].count_of(parent)
+}
+
 // Following parents from a reading leads back to the root.
 spec fn is_rooted(parents: [Int], has_reading: [Bool], root: Int) -> Bool {
   0 <= root < parents.size
