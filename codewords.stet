@@ -5,9 +5,6 @@
 
 pub module
 
-must only panic explicitly
-must terminate
-
 import ./src/decoder
 import ./src/kraft
 import ./src/limits { too_many_symbols }
@@ -26,7 +23,7 @@ pub type Code<T: Key + Copy + Owned> {
   pub readonly lookahead: Lookahead,
   trie: Frozen<Trie<T>>,
 }
-  claim is_sound(@words), @trie.words == @words
+  claim is_sound(@words), @trie.words() == @words
   claim @lookahead.is_exact_for(@words)
 
 pub type Lookahead = lookahead.Lookahead

@@ -1,5 +1,9 @@
 // Rules that take several calls, proved of the calls that a user would make.
 
+// This covers the whole package. It can't go in codewords.stet, where a user's release would be
+// rejected for each guard in generic code that takes a claim to prove.
+must only panic explicitly
+
 import ./codewords { Code, encode }
 import ./src/terms {
   Message, are_rivals, could_be, is_enough_lookahead, is_settled, no_empty_word, only_reading,
@@ -80,3 +84,19 @@ proof fn settles_in_time<T: Key + Copy + Owned>(
     prove not are_rivals(words, rest.words, other_rest.words, bound)
   }
 }
+
+// A user's release proves the package again for its own type of symbol, and fails if it can't. So
+// the functions below have it proved here for the kinds that have needed care.
+pub type Mixed = plain | number(u8) | text(Text) | parts((Int, Text?), List<u8>)
+
+fn round_trip<T: Key + Copy + Owned>(words: [List<T>], message: [Size]) -> Bool {
+  :sound(code) = codewords.check(words) else return true
+  if not message.all(word => word < code.words.size) { return true }
+  decoding_undoes_encoding(code, message) and streaming_undoes_encoding(code, message)
+}
+
+pub fn with_pairs(words: [List<(Int, Text?)>], message: [Size]) -> Bool {
+  round_trip(words, message)
+}
+
+pub fn with_mixed(words: [List<Mixed>], message: [Size]) -> Bool { round_trip(words, message) }

@@ -5,7 +5,7 @@ import ./terms {
   Message, begins_message, begins_word, could_be, is_message, is_partial_word, is_settled, is_sound,
   is_word, no_empty_word, only_reading, spelling, spelling_after_push, spells,
 }
-import ./tree { Tree, reading_is_true }
+import ./tree { Stream, Tree, reading_is_true }
 import ./trie { Trie, root }
 
 part proofs/decoder, proofs/settling
@@ -43,25 +43,25 @@ pub type Decoder<T: Key + Copy + Owned> {
   claim is_settled(@words(), @input(), @decoded())
   claim every word: Size { not is_settled(@words(), @input(), @decoded() + [word]) }
   // Its tables are a sound code's, and its parts agree.
-  claim is_sound(@trie.words), @tree.words == @trie.words, @position == @tree.position
+  claim is_sound(@trie.words()), @tree.words() == @trie.words(), @position == @tree.position
   claim @taken + @released == @tree.settled(), @tree.is_undecided()
   claim lists_readings(@trie, @tree, @readings), has_every_reading(@tree)
   claim every pub method { @words() == (old self).words() }
 
 // The table that it decodes by.
-pub spec fn Decoder.words(self) -> [List<T>] { @trie.words }
+pub spec fn Decoder.words(self) -> [List<T>] { @trie.words() }
 
 // The symbols of this message that it has accepted.
-pub spec fn Decoder.input(self) -> [T] { @tree.input }
+pub spec fn Decoder.input(self) -> [T] { @tree.input() }
 
 // The words of this message that it has released, whether or not they've been taken.
 pub spec fn Decoder.decoded(self) -> [Size] { @taken + @released }
 
 pub fn for_sound_code<T: Key + Copy + Owned>(take trie: Frozen<Trie<T>>) -> Decoder<T> {
-  proved require is_sound(trie.words)
-  claim result.words() == trie.words, result.input().size == 0, result.decoded().size == 0
+  proved require is_sound(trie.words())
+  claim result.words() == trie.words(), result.input().size == 0, result.decoded().size == 0
 
-  tree = Tree<T>.new(trie.words)
+  tree = Tree<T>.new(proof_only(Stream<T> { words: trie.words() }))
   proof settles_exactly(trie, tree, [Reading { start: 0, node: root }])
   Decoder { trie, tree }
 }
@@ -160,22 +160,22 @@ fn advance_readings<T: Key + Copy + Owned>(
   edit readings: List<Reading>,
   symbol: T,
 ) {
-  proved require is_sound(trie.words),
-    tree.words == trie.words,
+  proved require is_sound(trie.words()),
+    tree.words() == trie.words(),
     lists_readings(trie, tree, readings)
   proved require any reading in readings { accepts(trie, reading, symbol) }
-  claim tree.words == trie.words, tree.input == old tree.input + [symbol]
+  claim tree.words() == trie.words(), tree.input() == (old tree).input() + [symbol]
   claim tree.settled() == (old tree).settled()
   claim lists_readings(trie, tree, readings)
   claim carries_on(old tree, tree, tree.position)
 
   spec before = readings
   spec start_tree = tree
-  tree.advance(proof_only(symbol))
+  tree.advance(symbol)
   var kept = 0
   for at in 0..readings.size {
     invariant 0 <= kept <= at and readings.size == before.size
-    invariant tree.words == trie.words and tree.input == start_tree.input + [symbol]
+    invariant tree.words() == trie.words() and tree.input() == start_tree.input() + [symbol]
     invariant tree.root() == start_tree.root() and tree.settled() == start_tree.settled()
     invariant every i in at..before.size {
       readings[i] == before[i] and tree.has_reading[before[i].start]
@@ -210,7 +210,7 @@ fn advance_readings<T: Key + Copy + Owned>(
     invariant carries_on(start_tree, tree, next_start(before, at, tree.position))
 
     reading = readings[at]
-    prove trie.prefix(reading.node) + [symbol] == tree.input[reading.start..]
+    prove trie.prefix(reading.node) + [symbol] == tree.input()[reading.start..]
     if advance_reading(trie, edit tree, reading, symbol) is some(node) {
       readings[kept] = Reading { ..reading, node }
       kept += 1
@@ -231,17 +231,17 @@ inline fn advance_reading<T: Key + Copy + Owned>(
   spec end = old tree.position
   spec had_reading = old tree.has_reading
 
-  proved require is_sound(trie.words), tree.words == trie.words
+  proved require is_sound(trie.words()), tree.words() == trie.words()
   proved require 0 <= reading.start < end, had_reading[reading.start], trie.has_node(reading.node)
-  proved require trie.prefix(reading.node) + [symbol] == tree.input[reading.start..]
+  proved require trie.prefix(reading.node) + [symbol] == tree.input()[reading.start..]
   proved require if had_reading[end] { ends_with_word_before(tree, reading.start) }
   proved require accepts(trie, reading, symbol)
     or any other in 0..had_reading.size { other != reading.start and had_reading[other] }
-  claim tree.words == trie.words, tree.input == old tree.input
+  claim tree.words() == trie.words(), tree.input() == (old tree).input()
   claim tree.root() == (old tree).root(), tree.settled() == (old tree).settled()
-  claim (result is not none) == is_partial_word(trie.words, tree.input[reading.start..])
+  claim (result is not none) == is_partial_word(trie.words(), tree.input()[reading.start..])
   claim if result is some(node) {
-    trie.has_node(node) and trie.prefix(node) == tree.input[reading.start..]
+    trie.has_node(node) and trie.prefix(node) == tree.input()[reading.start..]
   }
 
   claim every start in 0..end {
@@ -250,7 +250,7 @@ inline fn advance_reading<T: Key + Copy + Owned>(
   }
 
   claim tree.has_reading[end]
-    == (had_reading[end] or is_word(trie.words, tree.input[reading.start..]))
+    == (had_reading[end] or is_word(trie.words(), tree.input()[reading.start..]))
   claim if accepts(trie, reading, symbol) { result is not none or tree.has_reading[end] }
   claim if tree.has_reading[end] { ends_with_word_before(tree, reading.start + 1) }
 
@@ -275,12 +275,12 @@ fn drop_unfinished_readings<T: Key + Copy + Owned>(
   readings: [Reading],
 ) {
   proved require lists_readings(trie, tree, readings), tree.has_reading[tree.position]
-  claim tree.words == old tree.words, tree.input == old tree.input
+  claim tree.words() == (old tree).words(), tree.input() == (old tree).input()
   claim tree.settled() == (old tree).settled()
   claim every start in 0..tree.position { not tree.has_reading[start] }
 
   for at, reading in readings {
-    invariant tree.words == old tree.words and tree.input == old tree.input
+    invariant tree.words() == (old tree).words() and tree.input() == (old tree).input()
     invariant tree.settled() == (old tree).settled() and tree.has_reading[tree.position]
     invariant every start in 0..tree.position {
       tree.has_reading[start]

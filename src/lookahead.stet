@@ -40,7 +40,7 @@ pub fn measure<T: Key + Copy + Owned>(
   trie: Trie<T>,
   outcome: Outcome<T>,
 ) -> Lookahead {
-  proved require trie.words == words, outcome.is_complete(words)
+  proved require trie.words() == words, outcome.is_complete(words)
   claim result.is_exact_for(words)
 
   doubts = longest_doubts(words, trie, outcome)
@@ -84,7 +84,7 @@ fn longest_doubts<T: Key + Copy + Owned>(
   trie: Trie<T>,
   outcome: Outcome<T>,
 ) -> List<Doubt> {
-  proved require trie.words == words, outcome.is_complete(words)
+  proved require trie.words() == words, outcome.is_complete(words)
   claim are_longest(words, outcome, result)
 
   Outcome { rivalries, links, .. } = outcome

@@ -46,7 +46,7 @@ pub data Outcome<T: Key + Copy + Owned> {
 pub fn follow_leftovers<T: Key + Copy + Owned>(words: [List<T>], trie: Trie<T>) -> Outcome<T> {
   from words
   require words.all(word => word.size > 0)
-  proved require trie.words == words
+  proved require trie.words() == words
   claim if result.tie is some(tie) {
     result.can_retrace(words, tie) and is_sound_below(words, result.rivalries[tie.rivalry].length)
   } else {
@@ -103,7 +103,7 @@ fn Search.new(words: [List<T>]) -> Search<T> {
 // Records where each of a rivalry's moves leads, but stops at one that ties, and returns it.
 fn Search.try_moves(edit self, words: [List<T>], trie: Trie<T>, id: Size) -> Move? {
   from words
-  proved require trie.words == words, @is_valid(words), id < @rivalries.size
+  proved require trie.words() == words, @is_valid(words), id < @rivalries.size
   proved require is_heap(@queue.items(), is_shorter)
   claim @is_valid(words), @extends(old self), is_heap(@queue.items(), is_shorter)
   claim @has_no_more_work(words, old self)
@@ -137,7 +137,7 @@ fn Search.try_moves(edit self, words: [List<T>], trie: Trie<T>, id: Size) -> Mov
     prove follows(@rivalries[id], symbols, next)
     proof leaves_ending(words, leftover, word, next.leftover)
     spec earlier = @rivalries
-    to = @reach(next, proof_only(words))
+    to = @reach(next, words)
     proof stays_followed(words, earlier, @rivalries)
     prove records(@rivalries[id], symbols, @rivalries[to])
     @links.push(Link { move, to })
@@ -153,7 +153,7 @@ fn leftover_after<T: Key + Copy + Owned>(leftover: [T], word: [T]) -> [T] {
 
 // Queues a rivalry, unless its leftover has been reached by a string that's no longer. Returns the
 // id for that leftover.
-fn Search.reach(edit self, take rivalry: Rivalry<T>, words: ProofOnly<List<List<T>>>) -> Size {
+fn Search.reach(edit self, take rivalry: Rivalry<T>, words: [List<T>]) -> Size {
   proved require @is_valid(words), is_heap(@queue.items(), is_shorter)
   proved require is_reachable(words, @rivalries, words.size, rivalry)
   claim @is_valid(words), is_heap(@queue.items(), is_shorter), @links == old @links

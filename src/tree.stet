@@ -16,6 +16,9 @@ part proofs/tree
 // reading.
 type Boundary { word: Size = 0, start: Int = 0, branches: Size = 0, ends: Int = 0 }
 
+// The table, and the symbols so far. See `Contents` in trie.stet for why these are in a record.
+pub spec data Stream<T: Key + Copy + Owned> { words: List<List<T>>, input: List<T> = [] }
+
 // `position` is the number of symbols so far.
 pub type Tree<T: Key + Copy + Owned> {
   pub readonly position: Int = 0,
@@ -24,9 +27,7 @@ pub type Tree<T: Key + Copy + Owned> {
   // it has no branches.
   boundaries: Deque<Boundary> = Deque.of([Boundary { branches: 1 }]),
 
-  // The table, and the symbols so far.
-  pub readonly words: ProofOnly<List<List<T>>>,
-  pub readonly input: ProofOnly<List<T>> = proof_only([]),
+  stream: ProofOnly<Stream<T>>,
 
   // For each position in the message: whether a reading starts there, the words that lead there,
   // and the boundary before it in the tree.
@@ -37,6 +38,9 @@ pub type Tree<T: Key + Copy + Owned> {
   claim @has_shape()
   claim @has_true_words()
   claim @counts_branches(no_parent, 0)
+
+pub spec fn Tree.words(self) -> [List<T>] { @stream.words }
+pub spec fn Tree.input(self) -> [T] { @stream.input }
 
 // The root's position in the message.
 pub spec fn Tree.root(self) -> Int { @position + 1 - @boundaries.size }
@@ -50,11 +54,12 @@ pub spec fn Tree.is_undecided(self) -> Bool {
 }
 
 // Returns a tree with one reading, which has no words yet.
-pub fn Tree.new(words: ProofOnly<List<List<T>>>) -> Tree<T> {
-  claim result.words == words, result.position == 0, result.has_reading == [true]
+pub fn Tree.new(stream: ProofOnly<Stream<T>>) -> Tree<T> {
+  proved require stream.input.size == 0
+  claim result.words() == stream.words, result.position == 0, result.has_reading == [true]
   claim result.settled().size == 0, result.is_undecided()
 
-  Tree { words }
+  Tree { stream }
 }
 
 // Returns the number of symbols since the root.
@@ -72,14 +77,16 @@ pub fn Tree.is_at_boundary(self) -> Bool {
 }
 
 // Moves past one more symbol.
-pub fn Tree.advance(edit self, symbol: ProofOnly<T>) {
-  claim @words == old @words, @input == old @input + [symbol], @root() == (old self).root()
+pub fn Tree.advance(edit self, symbol: T) {
+  claim @words() == (old self).words(),
+    @input() == (old self).input() + [symbol],
+    @root() == (old self).root()
   claim @has_reading == old @has_reading + [false], @histories == old @histories + [[]]
 
   proof xor_after_push(@parents)
   @position = @position.checked_add(1) else too_many_symbols()
   @boundaries.push_back(Boundary {})
-  @input = proof_only(@input + [symbol])
+  @stream = proof_only(Stream { ..@stream, input: @stream.input + [symbol] })
   @has_reading = proof_only(@has_reading + [false])
   @histories = proof_only(@histories + [[]])
   @parents = proof_only(@parents + [no_parent])
@@ -88,13 +95,13 @@ pub fn Tree.advance(edit self, symbol: ProofOnly<T>) {
 // Adds a word that ends at the current position, and a reading that starts there.
 pub fn Tree.end_word(edit self, word: Size, start: Int) {
   proved require 0 <= start < @position, @has_reading[start], not @has_reading[@position]
-  proved require word < @words.size, @words[word] == @input[start..]
-  claim @words == old @words, @input == old @input, @root() == (old self).root()
+  proved require word < @words().size, @words()[word] == @input()[start..]
+  claim @words() == (old self).words(), @input() == (old self).input(), @root() == (old self).root()
   claim @has_reading == (old @has_reading).with_item_at(@position, true)
   claim @histories == (old @histories).with_item_at(@position, (old @histories)[start] + [word])
 
   proof reading_is_true(self, start)
-  proof spelling_after_push(@words, @histories[start], word)
+  proof spelling_after_push(@words(), @histories[start], word)
   proof after_new_parent(@parents, @position, start)
   proof few_children(@parents, start)
   root = @position - @held_symbols()
@@ -111,7 +118,7 @@ pub fn Tree.end_word(edit self, word: Size, start: Int) {
 pub fn Tree.drop_reading(edit self, start: Int) {
   proved require 0 <= start <= @position, @has_reading[start]
   proved require any other in 0..@has_reading.size { other != start and @has_reading[other] }
-  claim @words == old @words, @input == old @input, @root() == (old self).root()
+  claim @words() == (old self).words(), @input() == (old self).input(), @root() == (old self).root()
   claim @has_reading == (old @has_reading).with_item_at(start, false), @histories == old @histories
 
   root = @position - @held_symbols()
@@ -137,7 +144,7 @@ pub fn Tree.drop_reading(edit self, start: Int) {
 
 // Moves the root forward for as long as its only branch is a whole word.
 pub fn Tree.release_settled_words(edit self, edit released: List<Size>) {
-  claim @words == old @words, @input == old @input
+  claim @words() == (old self).words(), @input() == (old self).input()
   claim @has_reading == old @has_reading, @histories == old @histories
   claim @is_undecided()
   claim (old released).is_prefix_of(released)

@@ -13,8 +13,8 @@ spec fn is_reading<T: Key + Copy + Owned>(words: [List<T>], input: [T], history:
 
 spec fn has_every_reading<T: Key + Copy + Owned>(tree: Tree<T>) -> Bool {
   every history: Message {
-    if is_reading(tree.words, tree.input, history.words) {
-      tree.has_reading[spelling(tree.words, history.words).size]
+    if is_reading(tree.words(), tree.input(), history.words) {
+      tree.has_reading[spelling(tree.words(), history.words).size]
     }
   }
 }
@@ -24,39 +24,45 @@ spec fn has_every_reading<T: Key + Copy + Owned>(tree: Tree<T>) -> Bool {
 spec fn carries_on<T: Key + Copy + Owned>(earlier: Tree<T>, later: Tree<T>, limit: Int) -> Bool {
   later.position == earlier.position + 1 and every start in 0..later.position {
     if start < limit and earlier.has_reading[start] {
-      (later.has_reading[start] or not is_partial_word(later.words, later.input[start..]))
-        and (later.has_reading[later.position] or not is_word(later.words, later.input[start..]))
+      (later.has_reading[start] or not is_partial_word(later.words(), later.input()[start..]))
+        and (later.has_reading[later.position]
+          or not is_word(later.words(), later.input()[start..]))
     }
   }
 }
 
 proof fn reading_is_held<T: Key + Copy + Owned>(tree: Tree<T>, history: [Size]) {
-  require is_sound(tree.words), has_every_reading(tree), is_reading(tree.words, tree.input, history)
+  require is_sound(tree.words()),
+    has_every_reading(tree),
+    is_reading(tree.words(), tree.input(), history)
 
-  spec start = spelling(tree.words, history).size
+  spec start = spelling(tree.words(), history).size
 
   claim tree.has_reading[start],
     tree.histories[start] == history,
     tree.settled().is_prefix_of(history)
 
-  prove is_reading(tree.words, tree.input, Message { words: history }.words)
+  prove is_reading(tree.words(), tree.input(), Message { words: history }.words)
   reading_is_true(tree, start)
-  only_reading(tree.words, tree.histories[start], history)
+  only_reading(tree.words(), tree.histories[start], history)
 }
 
 proof fn keeps_every_reading<T: Key + Copy + Owned>(earlier: Tree<T>, later: Tree<T>, symbol: T) {
-  require is_sound(earlier.words),
+  require is_sound(earlier.words()),
     has_every_reading(earlier),
     carries_on(earlier, later, later.position)
-  require later.words == earlier.words, later.input == earlier.input + [symbol]
+  require later.words() == earlier.words(), later.input() == earlier.input() + [symbol]
   claim has_every_reading(later)
 
   prove every history: Message {
-    if is_reading(later.words, later.input, history.words) {
-      later.has_reading[spelling(later.words, history.words).size]
+    if is_reading(later.words(), later.input(), history.words) {
+      later.has_reading[spelling(later.words(), history.words).size]
     }
   } by {
-    reading_is_held(earlier, reading_before(earlier.words, earlier.input, symbol, history.words))
+    reading_is_held(
+      earlier,
+      reading_before(earlier.words(), earlier.input(), symbol, history.words),
+    )
   }
 }
 
@@ -157,23 +163,23 @@ proof fn reading_has_settled<T: Key + Copy + Owned>(
 }
 
 proof fn settles_exactly<T: Key + Copy + Owned>(trie: Trie<T>, tree: Tree<T>, readings: [Reading]) {
-  require is_sound(trie.words), tree.words == trie.words, tree.is_undecided()
+  require is_sound(trie.words()), tree.words() == trie.words(), tree.is_undecided()
   require lists_readings(trie, tree, readings), has_every_reading(tree)
-  claim is_settled(tree.words, tree.input, tree.settled())
+  claim is_settled(tree.words(), tree.input(), tree.settled())
   claim every word: Size {
-    not is_settled(tree.words, tree.input, tree.settled() + [word])
+    not is_settled(tree.words(), tree.input(), tree.settled() + [word])
   } by {
     rival = tree.rival_of(word)
     reading_is_true(tree, rival)
-    reading_has_settled(tree.words, tree.input, tree.histories[rival], tree.settled() + [word])
+    reading_has_settled(tree.words(), tree.input(), tree.histories[rival], tree.settled() + [word])
   }
 
   prove every message: Message {
-    if could_be(tree.words, tree.input, message.words) {
+    if could_be(tree.words(), tree.input(), message.words) {
       tree.settled().is_prefix_of(message.words)
     }
   } by {
-    reading_is_held(tree, whole_words(tree.words, tree.input, message.words))
+    reading_is_held(tree, whole_words(tree.words(), tree.input(), message.words))
   }
 }
 
@@ -183,32 +189,32 @@ proof fn accepts_exactly<T: Key + Copy + Owned>(
   readings: [Reading],
   symbol: T,
 ) {
-  require is_sound(trie.words), tree.words == trie.words
+  require is_sound(trie.words()), tree.words() == trie.words()
   require lists_readings(trie, tree, readings), has_every_reading(tree)
-  claim begins_message(tree.words, tree.input + [symbol])
+  claim begins_message(tree.words(), tree.input() + [symbol])
     == any reading in readings { accepts(trie, reading, symbol) }
 
-  input = tree.input + [symbol]
+  input = tree.input() + [symbol]
   if readings.first_where(each => accepts(trie, each, symbol)) is some(reading) {
     reading_is_true(tree, reading.start)
     prove trie.prefix(reading.node) + [symbol] == input[reading.start..]
     prove could_be(
-      tree.words,
+      tree.words(),
       input,
-      completion(tree.words, input, tree.histories[reading.start]).words,
+      completion(tree.words(), input, tree.histories[reading.start]).words,
     )
   } else {
-    prove every message: Message { not could_be(tree.words, input, message.words) } by {
+    prove every message: Message { not could_be(tree.words(), input, message.words) } by {
       history = reading_before(
-        tree.words,
-        tree.input,
+        tree.words(),
+        tree.input(),
         symbol,
-        whole_words(tree.words, input, message.words),
+        whole_words(tree.words(), input, message.words),
       )
       reading_is_held(tree, history)
-      start = spelling(tree.words, history).size
-      prove input[start..] == tree.input[start..] + [symbol]
-      prove begins_word(tree.words, input[start..])
+      start = spelling(tree.words(), history).size
+      prove input[start..] == tree.input()[start..] + [symbol]
+      prove begins_word(tree.words(), input[start..])
     }
   }
 }

@@ -6,7 +6,7 @@ const no_parent = -1
 
 spec fn Tree.has_shape(self) -> Bool {
   0 < @boundaries.size <= @position + 1
-    and @input.size == @position
+    and @input().size == @position
     and @has_reading.size == @position + 1
     and @histories.size == @position + 1
     and @parents.size == @position + 1
@@ -16,12 +16,12 @@ spec fn Tree.has_shape(self) -> Bool {
 spec fn Tree.has_true_words(self) -> Bool {
   require @has_shape()
 
-  spells(@words, @histories[@root()], @input[..@root()]) and every at, parent in @parents {
+  spells(@words(), @histories[@root()], @input()[..@root()]) and every at, parent in @parents {
     if parent != no_parent {
       @root() <= parent < at
         and @boundaries.items()[at - @root()].start == parent
         and @histories[at] == @histories[parent] + [@boundaries.items()[at - @root()].word]
-        and spells(@words, @histories[at], @input[..at])
+        and spells(@words(), @histories[at], @input()[..at])
     }
   }
 }
@@ -190,7 +190,7 @@ proof fn only_child(parents: [Int], has_reading: [Bool], root: Int, child: Int) 
 // Each reading spells the input up to its start, and begins with the settled words.
 pub proof fn reading_is_true<T: Key + Copy + Owned>(tree: Tree<T>, start: Int) {
   require 0 <= start <= tree.position, tree.has_reading[start]
-  claim tree.root() <= start, spells(tree.words, tree.histories[start], tree.input[..start])
+  claim tree.root() <= start, spells(tree.words(), tree.histories[start], tree.input()[..start])
   claim tree.settled().is_prefix_of(tree.histories[start])
 
   descends_from_root(tree, start)

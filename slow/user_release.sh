@@ -1,0 +1,53 @@
+#!/bin/sh
+# Adds the package to a new project, and releases a program that uses many kinds of symbol. That
+# proves the package again for each kind, which takes minutes. Run it from the project's folder.
+set -eu
+package=$PWD
+project=$(mktemp -d)
+trap 'rm -rf "$project"' EXIT
+cd "$project"
+stet new user tool empty
+cd user
+stet add "$package" local/codewords
+
+cat > src/main.stet <<'END'
+import local/codewords
+
+type Signal = dot | dash | pause(u8)
+type Term = leaf | node(List<Term>)
+type Axis = x | y
+data Note { name: Text, octave: Int }
+
+// A user can rely on the package's claims by making one of their own.
+fn is_sound<T: Key + Copy + Owned>(words: [List<T>]) -> Bool {
+  claim terminates
+
+  codewords.check(words) is :sound(_)
+}
+
+fn show<T: Key + Copy + Owned>(a: T, b: T) {
+  words: List<List<T>> = [[a], [a, b]]
+  :sound(code) = codewords.check(words) else return
+  Console.print("{code.lookahead} {code.decode([a, a, b])} {codewords.room(words, 2)} {is_sound(words)}")
+}
+
+fn main() {
+  show<Text>("a", "b")
+  show(Signal.dot, Signal.pause(1))
+  show(true, false)
+  show<Char>('a', 'b')
+  show<u64>(1, 2)
+  show<i128>(1, 2)
+  show<List<u8>>([1], [2])
+  show<(Int, Text?)>((1, none), (2, "a"))
+  show<[u8; 2]>([1, 2], [2, 1])
+  show(Term.leaf, Term.node([:leaf]))
+  show(Axis.x, Axis.y)
+  show(Note { name: "a", octave: 1 }, Note { name: "a", octave: 2 })
+}
+END
+
+stet release
+stet run src/main.stet > printed
+test "$(sort -u printed)" = "1 symbol [0, 1] 1/4 true"
+echo "user_release: passed"
