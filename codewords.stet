@@ -97,6 +97,10 @@ pub fn Code.decode(self, symbols: [T]) -> List<Size> fails DecodeError {
 // words could be made of, including any that the table doesn't use. The table needn't be sound.
 pub fn room<T: Key + Copy + Owned>(words: [List<T>], alphabet_size: Int) -> Room
     fails AlphabetTooSmall {
+  claim if succeeds {
+    result.alphabet_size == alphabet_size and result.is_exact_for(words)
+  }
+
   kraft.measure(words, alphabet_size)
 }
 

@@ -6,6 +6,8 @@
 
 import big { Integer, Nat }
 
+part proofs/kraft
+
 // The share of the room that's left, as a fraction in lowest terms. It's 1 for an empty table, and
 // negative for one that's overfull.
 pub type Room {
@@ -13,6 +15,7 @@ pub type Room {
   pub readonly denominator: Nat,
   pub readonly alphabet_size: Int,
 } where alphabet_size >= 1
+  claim @denominator.value() > 0
 
 Room is Equal
 
@@ -31,32 +34,108 @@ AlphabetTooSmall is Shown {
   }
 }
 
+// If the room is cut into radix^depth equal parts, how many of those the words take.
+spec fn parts_taken<T: Key + Copy + Owned>(words: [List<T>], radix: Int, depth: Int) -> Int {
+  words.sum(word => radix.power(depth - word.size))
+}
+
+// Whether this is the share that the words leave, in parts that are small enough for all of them.
+pub spec fn Room.is_exact_for<T: Key + Copy + Owned>(self, words: [List<T>]) -> Bool {
+  any depth: Size {
+    parts = @alphabet_size.power(depth)
+    (every word in words { word.size <= depth })
+      and @numerator.value() * parts
+        == @denominator.value() * (parts - parts_taken(words, @alphabet_size, depth))
+  }
+}
+
 pub fn measure<T: Key + Copy + Owned>(words: [List<T>], alphabet_size: Int) -> Room
     fails AlphabetTooSmall {
-  var symbols = Set<T>(), counts_by_length = Map<Size, Int>()
-  for word in words {
-    symbols.extend(word)
-    counts_by_length.increment(word.size)
+  claim if succeeds {
+    result.alphabet_size == alphabet_size and result.is_exact_for(words)
   }
 
+  var symbols = Set<T>()
+  for word in words { symbols.extend(word) }
   needed = max(symbols.size, 1)
   if alphabet_size < needed { fail AlphabetTooSmall { alphabet_size, needed } }
 
-  // The room that the words so far leave is `free / radix^longest`.
   radix = Integer.from_int(alphabet_size)
-  var free = Integer.from_int(1), longest: Size = 0
-  for length in counts_by_length.keys().sorted() {
-    free = free.mul(radix.pow(length - longest)).sub_int(counts_by_length[length])
-    longest = length
-  }
-
+  (free, longest) = free_parts(words, radix)
   whole = radix.magnitude.pow(longest)
+  proof same_power(alphabet_size, longest)
   common = whole.gcd(free.magnitude)
-  Room {
-    numerator: Integer.from_sign_and_magnitude(free.negative, quotient(free.magnitude, common)),
-    denominator: quotient(whole, common),
+  room = Room {
+    numerator: Integer.from_sign_and_magnitude(
+      free.negative,
+      exact_quotient(free.magnitude, common),
+    ),
+    denominator: exact_quotient(whole, common),
     alphabet_size,
   }
+
+  proof same_fraction(
+    room.numerator.value(),
+    room.denominator.value(),
+    common.value(),
+    free.value(),
+    whole.value(),
+  )
+  room
+}
+
+// Returns `free` and `longest`, where the room that the words leave is `free / radix^longest`.
+fn free_parts<T: Key + Copy + Owned>(words: [List<T>], radix: Integer) -> (Integer, Size) {
+  claim every word in words { word.size <= result.1 }
+  claim result.0.value()
+    == radix.value().power(result.1) - parts_taken(words, radix.value(), result.1)
+
+  counts = count_by_length(words)
+  lengths = counts.keys().sorted()
+  prove every j in 0..lengths.size {
+    every i in 0..j { lengths[i] < lengths[j] }
+  }
+
+  prove every word in words { lengths.has(word.size) }
+  var free = Integer.from_int(1), longest: Size = 0
+  spec var below = 0
+  for at, length in lengths {
+    invariant if at == 0 {
+      below == 0 and longest == 0
+    } else {
+      longest == lengths[at - 1] and below == longest + 1
+    }
+
+    invariant free.value()
+      == radix.value().power(longest) - taken_below(words, radix.value(), below, longest)
+
+    proof next_length(words, radix.value(), below, longest, length)
+    proof power_of_sum(radix.value(), longest, length - longest)
+    proof same_power(radix.value(), length - longest)
+    prove counts[length] == count_of_size(words, length)
+    free = free.mul(radix.pow(length - longest)).sub_int(counts[length])
+    longest = length
+    spec below = length + 1
+  }
+
+  (free, longest)
+}
+
+fn count_by_length<T: Key + Copy + Owned>(words: [List<T>]) -> Map<Size, Int> {
+  claim every word in words { result.has(word.size) }
+  claim every length: Size { (result.get(length) else 0) == count_of_size(words, length) }
+
+  var counts = Map<Size, Int>()
+  for at, word in words {
+    invariant every done in words[..at] { counts.has(done.size) }
+    invariant every length: Size {
+      (counts.get(length) else 0) == count_of_size(words[..at], length)
+    }
+
+    counts.increment(word.size)
+  }
+
+  counts
 }
 
 // Returns whether the words take exactly all of the room, so that adding any word makes the table
@@ -73,10 +152,18 @@ pub fn Room.is_overfull(self) -> Bool { @numerator.negative }
 pub fn Room.max_new_words(self, length: Size) -> Nat {
   // The empty word is ambiguous in any table.
   if @is_overfull() or length == 0 { return Nat.zero() }
-  quotient(@numerator.magnitude.mul(Nat.from_u64(u64(@alphabet_size)).pow(length)), @denominator)
+  scaled = @numerator.magnitude.mul(Nat.from_u64(u64(@alphabet_size)).pow(length))
+  division = scaled.div_rem(@denominator) else never
+  division.quotient
 }
 
-fn quotient(dividend: Nat, divisor: Nat) -> Nat {
-  division = dividend.div_rem(divisor) else panic("a factor of the radix's power isn't 0")
-  division.quotient
+// `gcd` isn't proved, so this checks that its answer really is a factor.
+fn exact_quotient(dividend: Nat, factor: Nat) -> Nat {
+  claim factor.value() > 0, result.value() * factor.value() == dividend.value()
+
+  if dividend.div_rem(factor) is some(division) and division.remainder.is_zero() {
+    return division.quotient
+  }
+
+  panic("a greatest common divisor is a factor")
 }
