@@ -5,7 +5,7 @@ import ./terms {
   Message, begins_message, begins_word, could_be, is_message, is_partial_word, is_settled, is_sound,
   is_word, no_empty_word, only_reading, spelling, spelling_after_push, spells,
 }
-import ./tree { Stream, Tree, reading_is_true }
+import ./tree { Position, Stream, Tree, reading_is_true }
 import ./trie { Trie, root }
 
 part proofs/decoder, proofs/settling
@@ -25,7 +25,7 @@ DecodeError is Shown {
 }
 
 // A reading has whole words up to the position `start`, and then the prefix that `node` stands for.
-type Reading { start: Int, node: Size }
+type Reading { start: Position, node: Size }
 
 // Get one from `Code.decoder`. Push symbols as they arrive, take the words that have been released,
 // and call `finish` at the end of the message. `position` is the number of symbols accepted so far.

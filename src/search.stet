@@ -194,6 +194,7 @@ pub spec fn Outcome.can_retrace(self, words: [List<T>], tie: Move) -> Bool {
 // Returns the two readings that a move ties, by retracing the moves back to their opening.
 pub fn Outcome.tied_readings(self, words: [List<T>], tie: Move) -> (List<Size>, List<Size>) {
   proved require @can_retrace(words, tie)
+  claim result.0.size > 0, result.1.size > 0
   claim collide(words, result.0, result.1)
   claim spelling(words, result.0).size <= @rivalries[tie.rivalry].length
 

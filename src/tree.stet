@@ -10,18 +10,21 @@ import ./terms { spelling, spelling_after_push, spells }
 
 part proofs/tree
 
+// A number of symbols from the start of the message.
+pub type Position = Int where it >= 0
+
 // `word` leads here from the boundary at `start`. A branch is a reading that starts here, or a word
 // that leads on to a boundary with branches of its own. `ends` is the XOR of the positions where
 // those words end. So if a boundary has one branch, `ends` is where it leads, or 0 if it's a
 // reading.
-type Boundary { word: Size = 0, start: Int = 0, branches: Size = 0, ends: Int = 0 }
+type Boundary { word: Size = 0, start: Position = 0, branches: Size = 0, ends: Position = 0 }
 
 // The table, and the symbols so far. See `Contents` in trie.stet for why these are in a record.
 pub spec data Stream<T: Key + Copy + Owned> { words: List<List<T>>, input: List<T> = [] }
 
 // `position` is the number of symbols so far.
 pub type Tree<T: Key + Copy + Owned> {
-  pub readonly position: Int = 0,
+  pub readonly position: Position = 0,
 
   // There's one for each position from the root up to `position`. Where no reading has a word end,
   // it has no branches.
@@ -34,7 +37,7 @@ pub type Tree<T: Key + Copy + Owned> {
   pub readonly has_reading: ProofOnly<List<Bool>> = proof_only([true]),
   pub readonly histories: ProofOnly<List<List<Size>>> = proof_only([[]]),
   parents: ProofOnly<List<Int>> = proof_only([no_parent]),
-}
+} where 0 < boundaries.size <= position + 1
   claim @has_shape()
   claim @has_true_words()
   claim @counts_branches(no_parent, 0)
@@ -93,7 +96,7 @@ pub fn Tree.advance(edit self, symbol: T) {
 }
 
 // Adds a word that ends at the current position, and a reading that starts there.
-pub fn Tree.end_word(edit self, word: Size, start: Int) {
+pub fn Tree.end_word(edit self, word: Size, start: Position) {
   proved require 0 <= start < @position, @has_reading[start], not @has_reading[@position]
   proved require word < @words().size, @words()[word] == @input()[start..]
   claim @words() == (old self).words(), @input() == (old self).input(), @root() == (old self).root()
@@ -115,7 +118,7 @@ pub fn Tree.end_word(edit self, word: Size, start: Int) {
 }
 
 // Removes a reading, along with the words that no other reading has.
-pub fn Tree.drop_reading(edit self, start: Int) {
+pub fn Tree.drop_reading(edit self, start: Position) {
   proved require 0 <= start <= @position, @has_reading[start]
   proved require any other in 0..@has_reading.size { other != start and @has_reading[other] }
   claim @words() == (old self).words(), @input() == (old self).input(), @root() == (old self).root()
@@ -123,7 +126,7 @@ pub fn Tree.drop_reading(edit self, start: Int) {
 
   root = @position - @held_symbols()
   @has_reading = proof_only(@has_reading.with_item_at(start, false))
-  var at = start, branch_end = 0
+  var at: Position = start, branch_end: Position = 0
   loop {
     invariant @has_shape() and @root() == root and root <= at <= @position
     invariant @has_true_words()
