@@ -67,6 +67,8 @@ pub fn check<T: Key + Copy + Owned>(words: [List<T>]) -> Verdict<T> {
 
   (one, other) = outcome.tied_readings(words, tie)
   (first, second) = if one[0] < other[0] { (one, other) } else { (other, one) }
+
+  // allow(slow-guard): encoding goes over the same words anyway.
   :ambiguous(Ambiguity { symbols: encode(words, first), first, second })
 }
 

@@ -16,9 +16,7 @@ pub fn decoding_undoes_encoding<T: Key + Copy + Owned>(code: Code<T>, message: [
   claim succeeds and result
 
   symbols = encode(code.words, message)
-  prove spelling(code.words, Message { words: message }.words) == symbols
   decoded = code.decode(symbols)
-  proof only_reading(code.words, decoded, message)
   decoded == message
 }
 
@@ -46,7 +44,6 @@ pub fn streaming_undoes_encoding<T: Key + Copy + Owned>(code: Code<T>, message: 
     }
   }
 
-  prove spelling(code.words, sent.words) == decoder.input()
   taken.extend(decoder.finish())
   proof only_reading(code.words, taken, message)
   taken == message
@@ -73,15 +70,15 @@ proof fn settles_in_time<T: Key + Copy + Owned>(
   if input.size < start + size { return }
   spelling_splits(words, message, count)
   spelling_after_push(words, settled, next)
-  rest = Message { words: message[count..] }
-  prove spelling(words, rest.words)[..size] == input[start..start + size]
   prove every other: Message {
     if could_be(words, input, other.words) { (settled + [next]).is_prefix_of(other.words) }
   } by {
     spelling_splits(words, other.words, count)
     other_rest = Message { words: other.words[count..] }
     prove spelling(words, other_rest.words)[..size] == input[start..start + size]
-    prove not are_rivals(words, rest.words, other_rest.words, bound)
+
+    // If their next words differed, the lookahead wouldn't be enough.
+    prove not are_rivals(words, Message { words: message[count..] }.words, other_rest.words, bound)
   }
 }
 

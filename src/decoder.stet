@@ -62,7 +62,6 @@ pub fn for_sound_code<T: Key + Copy + Owned>(take trie: Frozen<Trie<T>>) -> Deco
   claim result.words() == trie.words(), result.input().size == 0, result.decoded().size == 0
 
   tree = Tree<T>.new(proof_only(Stream<T> { words: trie.words() }))
-  proof settles_exactly(trie, tree, [Reading { start: 0, node: root }])
   Decoder { trie, tree }
 }
 
@@ -106,7 +105,6 @@ pub fn Decoder.push_all(edit self, symbols: [T]) fails DecodeError {
 
   for at, symbol in symbols {
     invariant @input() == (old self).input() + symbols[..at]
-    invariant @words() == (old self).words() and @taken == old @taken
 
     prove input[..@position + 1] == @input() + [symbol]
     @push(symbol)
@@ -176,7 +174,6 @@ fn advance_readings<T: Key + Copy + Owned>(
   for at in 0..readings.size {
     invariant 0 <= kept <= at and readings.size == before.size
     invariant tree.words() == trie.words() and tree.input() == start_tree.input() + [symbol]
-    invariant tree.root() == start_tree.root() and tree.settled() == start_tree.settled()
     invariant every i in at..before.size {
       readings[i] == before[i] and tree.has_reading[before[i].start]
     }
@@ -184,10 +181,6 @@ fn advance_readings<T: Key + Copy + Owned>(
     invariant every i in 0..kept {
       is_true_reading(trie, tree, readings[i])
         and readings[i].start < next_start(before, at, tree.position)
-    }
-
-    invariant every j in 0..kept {
-      every i in 0..j { readings[i].start < readings[j].start }
     }
 
     invariant every start in 0..tree.position {
@@ -200,6 +193,7 @@ fn advance_readings<T: Key + Copy + Owned>(
       }
     }
 
+    // Some reading has survived, or is yet to.
     invariant kept > 0
       or tree.has_reading[tree.position]
       or any i in at..before.size { accepts(trie, before[i], symbol) }
@@ -280,7 +274,6 @@ fn drop_unfinished_readings<T: Key + Copy + Owned>(
   claim every start in 0..tree.position { not tree.has_reading[start] }
 
   for at, reading in readings {
-    invariant tree.words() == (old tree).words() and tree.input() == (old tree).input()
     invariant tree.settled() == (old tree).settled() and tree.has_reading[tree.position]
     invariant every start in 0..tree.position {
       tree.has_reading[start]

@@ -92,9 +92,6 @@ fn free_parts<T: Key + Copy + Owned>(words: [List<T>], radix: Integer) -> (Integ
 
   counts = count_by_length(words)
   lengths = counts.keys().sorted()
-  prove every j in 0..lengths.size {
-    every i in 0..j { lengths[i] < lengths[j] }
-  }
 
   prove every word in words { lengths.has(word.size) }
   var free = Integer.from_int(1), longest: Size = 0
@@ -112,7 +109,6 @@ fn free_parts<T: Key + Copy + Owned>(words: [List<T>], radix: Integer) -> (Integ
     proof next_length(words, radix.value(), below, longest, length)
     proof power_of_sum(radix.value(), longest, length - longest)
     proof same_power(radix.value(), length - longest)
-    prove counts[length] == count_of_size(words, length)
     free = free.mul(radix.pow(length - longest)).sub_int(counts[length])
     longest = length
     spec below = length + 1
@@ -127,7 +123,6 @@ fn count_by_length<T: Key + Copy + Owned>(words: [List<T>]) -> Map<Size, Int> {
 
   var counts = Map<Size, Int>()
   for at, word in words {
-    invariant every done in words[..at] { counts.has(done.size) }
     invariant every length: Size {
       (counts.get(length) else 0) == count_of_size(words[..at], length)
     }

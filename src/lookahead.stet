@@ -48,8 +48,9 @@ pub fn measure<T: Key + Copy + Owned>(
   // After a move from an opening, the trailer is a single word. One symbol more ends its doubt.
   var needed: Size = 0
   for at, link in outcome.links {
-    invariant every done in outcome.links[..at] { outlasts(needed, doubts, done, words.size) }
-    invariant every fewer in 0..needed { not is_enough_lookahead(words, fewer) }
+    // It's enough for the links so far, and nothing less would be.
+    invariant (every done in outcome.links[..at] { outlasts(needed, doubts, done, words.size) })
+      and every fewer in 0..needed { not is_enough_lookahead(words, fewer) }
 
     if link.move.rivalry >= words.size { continue }
     spec leftover = outcome.rivalries[link.to].leftover
@@ -166,11 +167,7 @@ fn group_by_target(links: [Link], rivalry_count: Size) -> List<List<Size>> {
   claim result.size == rivalry_count, lists_links(result, links, links.size)
 
   var links_into = List.filled(rivalry_count, List<Size>())
-  for edge, link in links {
-    invariant links_into.size == rivalry_count and lists_links(links_into, links, edge)
-
-    links_into[link.to].push(edge)
-  }
+  for edge, link in links { links_into[link.to].push(edge) }
 
   links_into
 }
@@ -185,7 +182,6 @@ fn open_doubts(links: [Link], rivalry_count: Size) -> List<Doubt> {
 
   var doubts = List.filled(rivalry_count, Doubt {})
   for at, link in links {
-    invariant doubts.size == rivalry_count
     invariant every id, doubt in doubts {
       doubt.symbols == 0 and doubt.open_links == sources_of(links)[..at].count_of(id)
     }

@@ -89,10 +89,7 @@ fn Search.new(words: [List<T>]) -> Search<T> {
   var search = Search<T> { rivalries: [], ids: Map(), links: [], queue: Heap() }
   for id, word in words {
     invariant search.rivalries.size == id and search.ids.size == 0
-    invariant is_heap(search.queue.items(), is_shorter)
-      and every at in 0..id { search.is_queued(at) }
 
-    proof leaves_ending(words, [], id, word)
     search.rivalries.push(Rivalry { leftover: word, length: word.size, last_move: none })
     search.queue.push(Queued { length: word.size, rivalry: id }, is_shorter)
   }
@@ -121,7 +118,6 @@ fn Search.try_moves(edit self, words: [List<T>], trie: Trie<T>, id: Size) -> Mov
     invariant @extends(old self) and is_heap(@queue.items(), is_shorter)
     invariant every done in candidates[..at] { is_followed(words, @rivalries, id, done) }
     invariant every done in candidates[..at] { done == id or has_link(@links, id, done) }
-    invariant @has_no_more_work(words, old self)
 
     // In an opening, the leader's own word would give the same reading and not a rival.
     if word == id { continue }
@@ -139,7 +135,6 @@ fn Search.try_moves(edit self, words: [List<T>], trie: Trie<T>, id: Size) -> Mov
     spec earlier = @rivalries
     to = @reach(next, words)
     proof stays_followed(words, earlier, @rivalries)
-    prove records(@rivalries[id], symbols, @rivalries[to])
     @links.push(Link { move, to })
   }
 

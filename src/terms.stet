@@ -57,8 +57,6 @@ pub proof fn only_reading<T: Key + Copy + Owned>(words: [List<T>], a: [Size], b:
   require is_sound(words), is_message(words, a), is_message(words, b)
   require spelling(words, a) == spelling(words, b)
   claim a == b
-
-  prove not collide(words, Message { words: a }.words, Message { words: b }.words)
 }
 
 pub proof fn no_empty_word<T: Key + Copy + Owned>(words: [List<T>], word: Size) {

@@ -173,7 +173,6 @@ pub fn Trie.matching_size(self, symbols: [T]) -> Size {
   var node = root
   for at, symbol in symbols {
     invariant @has_node(node) and @prefix(node) == symbols[..at]
-    invariant at == 0 or begins_word(@words(), symbols[..at])
 
     node = @child(node, symbol) else return at
   }

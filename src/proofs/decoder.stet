@@ -56,8 +56,9 @@ proof fn readings_never_merge<T: Key + Copy + Owned>(tree: Tree<T>, start: Int, 
 
   if not tree.has_reading[tree.position] { return }
   reading_is_true(tree, start)
-  reading_is_true(tree, tree.position)
   spelling_after_push(tree.words(), tree.histories[start], word)
+
+  // Both histories spell the whole input, so they're the same and end with the same word.
   only_reading(tree.words(), tree.histories[start] + [word], tree.histories[tree.position])
 }
 

@@ -35,14 +35,6 @@ proof fn lasts_with<T: Key + Copy + Owned>(
 ) {
   require keep_level(words, leftover, leader, trailer, symbols)
   claim can_last(words, leftover, symbols)
-
-  prove keep_level(
-    words,
-    leftover,
-    Message { words: leader }.words,
-    Message { words: trailer }.words,
-    symbols,
-  )
 }
 
 proof fn lasts_while_matching<T: Key + Copy + Owned>(
@@ -59,11 +51,6 @@ proof fn lasts_while_matching<T: Key + Copy + Owned>(
   } else {
     lasts_with(words, leftover, [], [], symbols)
   }
-}
-
-proof fn agree_after<T: Key + Copy + Owned>(common: [T], a: [T], b: [T], symbols: Int) {
-  require symbols >= 0
-  claim agree_for(common + a, common + b, common.size + symbols) == agree_for(a, b, symbols)
 }
 
 // A move takes both readings past the shorter of its word and its leftover.
@@ -90,14 +77,6 @@ proof fn level_across_move<T: Key + Copy + Owned>(
     } else {
       keep_level(words, after, leader, rest, symbols)
     }
-
-  prove spelling(words, [word] + rest) == words[word] + spelling(words, rest)
-
-  if words[word].size > before.size {
-    agree_after(before, spelling(words, leader), after + spelling(words, rest), symbols)
-  } else {
-    agree_after(words[word], after + spelling(words, leader), spelling(words, rest), symbols)
-  }
 }
 
 proof fn lasts_longer_before<T: Key + Copy + Owned>(
@@ -118,7 +97,6 @@ proof fn lasts_longer_before<T: Key + Copy + Owned>(
   } by {
     (leader, rest) = if words[word].size > before.size { (b, a) } else { (a, b) }
     level_across_move(words, before, word, after, leader.words, rest.words, symbols)
-    lasts_with(words, before, leader.words, [word] + rest.words, total)
   }
 }
 
@@ -239,16 +217,10 @@ proof fn lasts_no_longer<T: Key + Copy + Owned>(
   if symbols <= doubts[id].symbols { return }
   leftover = outcome.rivalries[id].leftover
   (word, rest) = (trailer[0], trailer[1..])
-  prove trailer == [word] + rest
   beyond = symbols - min(leftover.size, words[word].size)
-  if beyond < 0 {
-    prove leftover[..doubts[id].symbols + 1].is_prefix_of(words[word])
-    return
-  }
+  if beyond < 0 { return }
 
-  prove overlap(words[word], leftover)
   to = link_for(words, outcome, id, word).to
-  level_across_move(words, leftover, word, outcome.rivalries[to].leftover, leader, rest, beyond)
   if words[word].size > leftover.size {
     lasts_no_longer(words, outcome, doubts, to, rest, leader, beyond)
   } else {
@@ -325,13 +297,8 @@ proof fn needs_more<T: Key + Copy + Owned>(
   } by {
     (a, b) = (Message { words: [short] + trailer.words }, Message { words: [long] + leader.words })
     prove spelling(words, a.words) == words[short] + spelling(words, trailer.words)
-    prove spelling(words, b.words) == words[short] + (leftover + spelling(words, leader.words))
-    agree_after(
-      words[short],
-      spelling(words, trailer.words),
-      leftover + spelling(words, leader.words),
-      lookahead,
-    )
+
+    // These are the two messages that it can't tell apart.
     prove are_rivals(words, a.words, b.words, lookahead)
   }
 }
@@ -359,20 +326,8 @@ proof fn needs_no_more<T: Key + Copy + Owned>(
   } by {
     (first, rest) = (a.words[0], a.words[1..])
     (other, other_rest) = (b.words[0], b.words[1..])
-    prove b.words == [other] + other_rest
-    prove keep_level(words, words[first], rest, b.words, words[first].size + lookahead)
-    prove overlap(words[other], words[first])
     to = link_for(words, outcome, first, other).to
     beyond = words[first].size + lookahead - min(words[first].size, words[other].size)
-    level_across_move(
-      words,
-      words[first],
-      other,
-      outcome.rivalries[to].leftover,
-      rest,
-      other_rest,
-      beyond,
-    )
     if words[other].size > words[first].size {
       lasts_no_longer(words, outcome, doubts, to, other_rest, rest, beyond)
     } else {

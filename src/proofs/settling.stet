@@ -42,8 +42,9 @@ proof fn reading_is_held<T: Key + Copy + Owned>(tree: Tree<T>, history: [Size]) 
     tree.histories[start] == history,
     tree.settled().is_prefix_of(history)
 
-  prove is_reading(tree.words(), tree.input(), Message { words: history }.words)
   reading_is_true(tree, start)
+
+  // The code is sound, so the tree's way to that position is this one.
   only_reading(tree.words(), tree.histories[start], history)
 }
 
@@ -149,17 +150,12 @@ proof fn reading_has_settled<T: Key + Copy + Owned>(
   claim settled.is_prefix_of(history)
 
   rest = input[spelling(words, history).size..]
-  if rest.size == 0 {
-    prove could_be(words, input, Message { words: history }.words)
-    return
-  }
+  if rest.size == 0 { return }
 
   word = Size(
     words.find_where(symbols => rest.is_prefix_of(symbols) and rest.size < symbols.size) else never
   )
   spelling_after_push(words, history, word)
-  prove could_be(words, input, Message { words: history + [word] }.words)
-  prove settled.is_prefix_of(history + [word]), settled != history + [word]
 }
 
 proof fn settles_exactly<T: Key + Copy + Owned>(trie: Trie<T>, tree: Tree<T>, readings: [Reading]) {
@@ -196,8 +192,6 @@ proof fn accepts_exactly<T: Key + Copy + Owned>(
 
   input = tree.input() + [symbol]
   if readings.first_where(each => accepts(trie, each, symbol)) is some(reading) {
-    reading_is_true(tree, reading.start)
-    prove trie.prefix(reading.node) + [symbol] == input[reading.start..]
     prove could_be(
       tree.words(),
       input,

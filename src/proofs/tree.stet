@@ -54,8 +54,6 @@ proof fn xor_after_push(parents: [Int]) {
   }
 
   claim if not parents.has(parents.size) { xor_of_children(parents, parents.size) == 0 }
-
-  xor_of_few(parents, parents.size)
 }
 
 proof fn xor_of_few(parents: [Int], parent: Int) {
@@ -69,7 +67,6 @@ proof fn xor_of_few(parents: [Int], parent: Int) {
   if parents.size == 0 { return }
   earlier = parents[..parents.size - 1]
   xor_of_few(earlier, parent)
-  prove parents.count_of(parent) == earlier.count_of(parent) + Int(parents[earlier.size] == parent)
   prove (0 ^ earlier.size) == earlier.size
 }
 
@@ -83,16 +80,9 @@ proof fn xor_after_change(parents: [Int], child: Int, parent: Int, at: Int) {
     == if (parents[child] == at) != (parent == at) { ends ^ child } else { ends }
 
   last = parents.size - 1
-  changed = parents.with_item_at(child, parent)
   xor_fits(parents[..last], at)
-  if child < last {
-    prove changed[..last] == parents[..last].with_item_at(child, parent)
-    xor_after_change(parents[..last], child, parent, at)
-    xor_laws(xor_of_children(parents[..last], at), last, child)
-  } else {
-    prove changed[..last] == parents[..last]
-    xor_laws(xor_of_children(parents[..last], at), last, child)
-  }
+  xor_laws(xor_of_children(parents[..last], at), last, child)
+  if child < last { xor_after_change(parents[..last], child, parent, at) }
 }
 
 proof fn xor_laws(a: Int, b: Int, c: Int) {
@@ -128,10 +118,6 @@ proof fn after_new_parent(parents: [Int], child: Int, parent: Int) {
 proof fn few_children(parents: [Int], parent: Int) {
   require 0 <= parent < parents.size, every at in 0..parent { parents[at] != parent }
   claim parents.count_of(parent) <= parents.size - parent
-
-  prove parents[..parent].count_of(parent) == 0
-  prove parents.count_of(parent)
-    == parents[..parent].count_of(parent) + parents[parent..].count_of(parent)
 }
 
 // Following parents from a reading leads back to the root.
@@ -170,13 +156,6 @@ proof fn only_child(parents: [Int], has_reading: [Bool], root: Int, child: Int) 
   require parents[child] == root, parents.count_of(root) == 1
   claim every at in 0..child { not has_reading[at] }
   claim every at, parent in parents { at == child or parent == no_parent or parent >= child }
-
-  others = parents.with_item_at(child, no_parent)
-  prove others.count_of(root) == 0
-  prove every at in 0..parents.size { others[at] != root }
-  prove every at in 0..parents.size { at == child or parents[at] != root } by {
-    prove others[at] != root
-  }
 
   prove every at in 0..child { parents[at] == no_parent } by {
     prove first_step(parents, has_reading, root, at) == child
