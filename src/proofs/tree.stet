@@ -33,9 +33,9 @@ spec fn Tree.counts_branches(self, stale: Int, stale_end: Int) -> Bool {
 
   (every at in 0..@root() { not @has_reading[at] }) and every at in @root()..@position + 1 {
     boundary = @boundaries.items()[at - @root()]
-    ends = xor_of_children(@parents, at)
+    ends = if at == stale { boundary.ends ^ stale_end } else { boundary.ends }
     boundary.branches == @parents.count_of(at) + Int(@has_reading[at]) + Int(at == stale)
-      and boundary.ends == (if at == stale { ends ^ stale_end } else { ends })
+      and ends == xor_of_children(@parents, at)
       and (boundary.branches > 0) == (at == @root() or @parents[at] != no_parent)
   }
 }
