@@ -12,6 +12,7 @@
 5. A message decodes to exactly the words that spelled it, and a stream that no words spell is refused.
 6. The decoder never needs more lookahead than I was told, and a code with no bound is labeled that way.
 7. The room that I'm told of is exact, however long the words are.
+8. Checking and decoding always end, and no table or stream makes them panic, short of 2^56 symbols in one count.
 
 ## Other rules
 - The same table, in the same order, always gives the same ambiguous string, even if several are equally short.

@@ -64,14 +64,38 @@ With an alphabet of k symbols, a word of n symbols takes 1/k^n of the room, and 
 A table of 100,000 words is checked in about a second, and typical codes decode at 9 to 40 million symbols a second (bench/main.stet). A check's time can grow with the square of a word's length, so one repetitive word of 20,000 symbols takes 6 seconds. Each symbol costs the decoder a step for each rival reading, and there are never more of those than the longest word has symbols.
 
 ## What's proved
-These hold whenever the call returns. They're checked for symbols of Int, and the terms that they use are in src/terms.stet.
+The terms that the claims use are in src/terms.stet, and the rules that take several calls are in proved.stet.
+
+**The verdict**
 - If a code is called sound, no two different messages spell the same string.
 - An ambiguous verdict comes with two different word sequences that both spell its string, and no ambiguous string is shorter.
-- `encode` returns the message's words, joined in order.
-- A `push` or a `finish` that fails leaves the decoder as it was.
+
+**The decoder**
+- It decodes by the words that were checked, and those are sound.
+- After every call, it has released exactly the words that are complete and that no continuation could change. `take_words` and `finish` hand each of them over once, in order, and `held_symbols` counts the symbols after them.
+- It refuses a symbol exactly if no message goes on that way, and an end exactly if no message spells the stream. The error has that position, and a `push` or a `finish` that fails leaves the decoder as it was.
+- `encode` returns a message's words, joined in order. That string decodes to the same message, whether it arrives whole or a symbol at a time.
+
+**The lookahead**
+- A bound is enough to tell any word from its rivals, and no smaller one is. The decoder releases each word within it.
+- A code is labeled `:unbounded` exactly if no bound is enough.
+
+**The room**
+- If `room` returns a fraction, it's exact. Reducing it relies on a library's greatest common divisor, which is checked on every call to be a common factor.
+
+**Ending and panics**
+- `check`, `decode`, `push` and `finish` always end.
+- They don't panic, unless a count of symbols overflows. That takes a stream of 2^63 symbols, or two readings that stay rivals for 2^56.
+- No index, sum or conversion in the rest of the package's own code can fail either.
+
+### Where the proofs stop
+- They assume that memory doesn't run out, and don't say how long a call takes. A symbol of a recursive type could be nested deeply enough to use up the stack.
+- They're made for one type of symbol at a time. Here that's the two in proved.stet, which hold numbers, texts, lists, optionals and cases, and the demo's and the benchmark's. Your first release repeats some of them for your own type, which can take a minute.
+- `encode` checks at run time that each word number is in the table, and panics if one isn't.
+- `stet add` doesn't read proofs, so it reports 2 calls of `panic`, 30 unproved guards and 5 loops that may not terminate. The two panics are the overflow and the divisor's check, and the claims rule out the rest. For the same reason, a program that says `must terminate` can't use the package, but your function that calls `check` can `claim terminates`.
 
 ## What's only tested
-- The decoder releases each word exactly when no continuation could change it, and refuses exactly the streams that no message spells. It's compared after every symbol with a model that keeps every reading. That covers all streams of up to 8 symbols in all sound binary codes of up to three words of up to four symbols, and longer streams in random codes.
-- The lookahead is exact, or rightly labeled as unbounded. It's compared with the same model.
-- The room is exact. It's compared with plain arithmetic.
-- Calls end, and don't panic. Indexes and sums that aren't proved safe are checked at run time, as is each word number that's given to `encode`.
+- The room is in lowest terms, an alphabet that's too small is refused, and `is_full`, `is_overfull` and `max_new_words` are right. They're compared with plain arithmetic. That these calls and `room` end, and that the big numbers under them don't panic, is only tested too.
+- Which of an ambiguity's readings comes `first`, what `from_texts` makes, and how results and errors are printed.
+
+In case a claim says the wrong thing, the verdict, the lookahead and the decoder are also compared with a model that keeps every reading. That covers all binary tables of up to three words of up to four symbols, small random tables, and tables of up to 400 words over as many as 256 symbols. slow/user_release.sh adds the package to a new project, and releases a program with twelve types of symbol.
