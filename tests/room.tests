@@ -25,6 +25,10 @@ expect room_of(["ab", "c"], 2) fails AlphabetTooSmall { alphabet_size: 2, needed
 expect room_of([], each(0, -1)) fails AlphabetTooSmall { needed: 1, .. }
 expect room_of([], 2).max_new_words(0).is_zero()
 
+test "a full table has no room for a very long word" {
+  expect room_of(["0", "1"], 2).max_new_words(1_000_000_000_000).is_zero()
+}
+
 test "a sliver of room that a float would lose is still reported" {
   words = List.filled_by(200, ones => List.filled(ones, true) + [false])
   room = codewords.room(words, 2)
