@@ -29,6 +29,28 @@ test "a full table has no room for a very long word" {
   expect room_of(["0", "1"], 2).max_new_words(1_000_000_000_000).is_zero()
 }
 
+// Otherwise the answer has about as many digits as the length, and so has to take a while.
+test "if the answer doesn't grow with a word's length, any length is answered" (
+  seed: u64,
+  length: Size,
+) {
+  var rng = random.new(seed)
+  alphabet_size = 1 + rng.below(5)
+
+  // Replacing a word by all of those that are one symbol longer keeps a table full.
+  var words: List<List<Int>> = [[]]
+  for _ in 0..rng.below(8) {
+    stem = words.swap_remove(rng.below(words.size))
+    for symbol in 0..alphabet_size { words.push(stem + [symbol]) }
+  }
+
+  expect codewords.room(words, alphabet_size).max_new_words(length).is_zero()
+  expect codewords.room(words + [words[0]], alphabet_size).max_new_words(length).is_zero()
+
+  // One symbol makes just one word of each length.
+  expect room_of([], 1).max_new_words(length).to_u64() == u64(length > 0)
+}
+
 test "a sliver of room that a float would lose is still reported" {
   words = List.filled_by(200, ones => List.filled(ones, true) + [false])
   room = codewords.room(words, 2)
