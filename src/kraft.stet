@@ -143,10 +143,11 @@ pub fn Room.is_overfull(self) -> Bool { @numerator.negative }
 
 // Returns how many more words of this length fit in the room. Adding more than that always makes
 // the table ambiguous. Adding fewer may too, depending on how they're spelled, so check the new
-// table.
+// table. If there's room, the answer's size grows with `length`, so limit one that comes from
+// outside.
 pub fn Room.max_new_words(self, length: Size) -> Nat {
   // The empty word is ambiguous in any table.
-  if @is_overfull() or length == 0 { return Nat.zero() }
+  if @is_full() or @is_overfull() or length == 0 { return Nat.zero() }
   scaled = @numerator.magnitude.mul(Nat.from_u64(u64(@alphabet_size)).pow(length))
   division = scaled.div_rem(@denominator) else never
   division.quotient
