@@ -73,7 +73,7 @@ The terms that the claims use are in src/terms.stet, and the rules that take sev
 **The decoder**
 - It decodes by the words that were checked, and those are sound.
 - After every call, it has released exactly the words that are complete and that no continuation could change. `take_words` and `finish` hand each of them over once, in order, and `held_symbols` counts the symbols after them.
-- It refuses a symbol exactly if no message goes on that way, and an end exactly if no message spells the stream. The error has that position, and a `push` or a `finish` that fails leaves the decoder as it was.
+- It refuses a symbol exactly if no message goes on that way, and an end exactly if no message spells the stream. The error has that position, in `decode` too, and a `push` or a `finish` that fails leaves the decoder as it was.
 - `encode` returns a message's words, joined in order. That string decodes to the same message, whether it arrives whole or a symbol at a time.
 
 **The lookahead**
@@ -82,6 +82,7 @@ The terms that the claims use are in src/terms.stet, and the rules that take sev
 
 **The room**
 - If `room` returns a fraction, it's exact. Reducing it relies on a library's greatest common divisor, which is checked on every call to be a common factor.
+- `is_full` and `is_overfull` say whether that fraction is zero or negative, and `max_new_words` is the most words of a length that fit in it.
 
 **Ending and panics**
 - `check`, `decode`, `push` and `finish` always end.
@@ -95,7 +96,7 @@ The terms that the claims use are in src/terms.stet, and the rules that take sev
 - `stet add` doesn't read proofs, so it reports 2 calls of `panic`, 30 unproved guards and 5 loops that may not terminate. The two panics are the overflow and the divisor's check, and the claims rule out the rest. For the same reason, a program that says `must terminate` can't use the package, but your function that calls `check` can `claim terminates`.
 
 ## What's only tested
-- The room is in lowest terms, an alphabet that's too small is refused, and `is_full`, `is_overfull` and `max_new_words` are right. They're compared with plain arithmetic. That these calls and `room` end, and that the big numbers under them don't panic, is only tested too.
+- The room is in lowest terms, and an alphabet is refused exactly if it's too small. That `room` and `max_new_words` end, and that the big numbers under them don't panic, is only tested too.
 - Which of an ambiguity's readings comes `first`, what `from_texts` makes, and how results and errors are printed.
 
 In case a claim says the wrong thing, the verdict, the lookahead and the decoder are also compared with a model that keeps every reading. That covers all binary tables of up to three words of up to four symbols, small random tables, and tables of up to 400 words over as many as 256 symbols. slow/user_release.sh adds the package to a new project, and releases a program with twelve types of symbol.

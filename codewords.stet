@@ -11,7 +11,7 @@ import ./src/limits { too_many_symbols }
 import ./src/lookahead
 import ./src/search { follow_leftovers }
 import ./src/terms {
-  Message, collide, is_sound, is_sound_below, spelling, spelling_after_push, spells,
+  Message, begins_message, collide, is_sound, is_sound_below, spelling, spelling_after_push, spells,
 }
 import ./src/trie { Trie }
 
@@ -85,6 +85,16 @@ pub fn Code.decode(self, symbols: [T]) -> List<Size> fails DecodeError {
   claim if succeeds { spells(@words, result, symbols) }
   claim if fails {
     every message: Message { not spells(@words, message.words, symbols) }
+  }
+
+  // The error is for the first symbol that no message has there, or else for the end.
+  claim if fails error {
+    match error {
+      :unexpected_symbol(at) => 0 <= at < symbols.size
+        and begins_message(@words, symbols[..at])
+        and not begins_message(@words, symbols[..at + 1])
+      :unexpected_end(at) => at == symbols.size and begins_message(@words, symbols)
+    }
   }
 
   claim terminates

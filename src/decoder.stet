@@ -39,6 +39,8 @@ pub type Decoder<T: Key + Copy + Owned> {
   // The words of this message that `take_words` has returned.
   pub readonly taken: ProofOnly<List<Size>> = proof_only([]),
 }
+  // Some message begins with the symbols that it has accepted.
+  claim begins_message(@words(), @input())
   // It has released each word that no continuation could change, and no other.
   claim is_settled(@words(), @input(), @decoded())
   claim every word: Size { not is_settled(@words(), @input(), @decoded() + [word]) }

@@ -49,6 +49,11 @@ pub spec fn Room.is_exact_for<T: Key + Copy + Owned>(self, words: [List<T>]) -> 
   }
 }
 
+// Whether this many words of one length take no more than this share.
+pub spec fn Room.fits(self, count: Int, length: Size) -> Bool {
+  count * @denominator.value() <= @numerator.value() * @alphabet_size.power(length)
+}
+
 pub fn measure<T: Key + Copy + Owned>(words: [List<T>], alphabet_size: Int) -> Room
     fails AlphabetTooSmall {
   claim if succeeds {
@@ -135,17 +140,31 @@ fn count_by_length<T: Key + Copy + Owned>(words: [List<T>]) -> Map<Size, Int> {
 
 // Returns whether the words take exactly all of the room, so that adding any word makes the table
 // ambiguous.
-pub fn Room.is_full(self) -> Bool { @numerator.is_zero() }
+pub fn Room.is_full(self) -> Bool {
+  claim result == (@numerator.value() == 0)
+
+  @numerator.is_zero()
+}
 
 // Returns whether the words take more room than there is, so that no words of these lengths are
 // sound.
-pub fn Room.is_overfull(self) -> Bool { @numerator.negative }
+pub fn Room.is_overfull(self) -> Bool {
+  claim result == (@numerator.value() < 0)
+
+  @numerator.sign() < 0
+}
 
 // Returns how many more words of this length fit in the room. Adding more than that always makes
 // the table ambiguous. Adding fewer may too, depending on how they're spelled, so check the new
 // table. If there's room, the answer's size grows with `length`, so limit one that comes from
 // outside.
 pub fn Room.max_new_words(self, length: Size) -> Nat {
+  // That many words fit, and one more wouldn't.
+  claim if length > 0 and result.value() > 0 { @fits(result.value(), length) }
+  claim if length > 0 { not @fits(result.value() + 1, length) } else { result.value() == 0 }
+
+  proof same_power(@alphabet_size, length)
+
   // The empty word is ambiguous in any table.
   if @is_full() or @is_overfull() or length == 0 { return Nat.zero() }
   scaled = @numerator.magnitude.mul(Nat.from_u64(u64(@alphabet_size)).pow(length))

@@ -25,6 +25,13 @@ expect room_of(["ab", "c"], 2) fails AlphabetTooSmall { alphabet_size: 2, needed
 expect room_of([], each(0, -1)) fails AlphabetTooSmall { needed: 1, .. }
 expect room_of([], 2).max_new_words(0).is_zero()
 
+test "an alphabet is refused exactly if the table needs more symbols" (words: List<List<u8>>) {
+  used = words.flat_map(word => word).sorted().chunks_by(symbol => symbol).size
+  needed = max(used, 1)
+  expect codewords.room(words, needed).alphabet_size == needed
+  expect codewords.room(words, needed - 1) fails AlphabetTooSmall(error) and error.needed == needed
+}
+
 test "a full table has no room for a very long word" {
   expect room_of(["0", "1"], 2).max_new_words(1_000_000_000_000).is_zero()
 }
