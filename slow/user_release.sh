@@ -31,6 +31,13 @@ fn show<T: Key + Copy + Owned>(a: T, b: T) {
   Console.print("{code.lookahead} {code.decode([a, a, b])} {codewords.room(words, 2)} {is_sound(words)}")
 }
 
+// With only one symbol, a sound code has only one word.
+fn show_tallies() {
+  words: List<List<()>> = [[(), ()]]
+  :sound(code) = codewords.check(words) else return
+  Console.print("{code.lookahead} {code.decode(words[0])} {codewords.room(words, 1)} {is_sound(words)}")
+}
+
 fn main() {
   show<Text>("a", "b")
   show(Signal.dot, Signal.pause(1))
@@ -44,10 +51,12 @@ fn main() {
   show(Term.leaf, Term.node([:leaf]))
   show(Axis.x, Axis.y)
   show(Note { name: "a", octave: 1 }, Note { name: "a", octave: 2 })
+  show_tallies()
 }
 END
 
 stet release
 stet run src/main.stet > printed
-test "$(sort -u printed)" = "1 symbol [0, 1] 1/4 true"
+test "$(uniq printed)" = "1 symbol [0, 1] 1/4 true
+0 symbols [0] 0 true"
 echo "user_release: passed"
