@@ -97,3 +97,5 @@ pub fn with_pairs(words: [List<(Int, Text?)>], message: [Size]) -> Bool {
 }
 
 pub fn with_mixed(words: [List<Mixed>], message: [Size]) -> Bool { round_trip(words, message) }
+
+pub fn with_tallies(words: [List<()>], message: [Size]) -> Bool { round_trip(words, message) }

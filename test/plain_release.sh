@@ -1,0 +1,24 @@
+#!/bin/sh
+# Releases README.md's example in a new project. A program that makes no claims mustn't have to
+# prove any of the package's, since a proof that's made again for its own symbols can fail.
+set -eu
+package=$PWD
+project=$(mktemp -d)
+trap 'rm -rf "$project"' EXIT
+cd "$project"
+stet new user tool empty
+cd user
+stet add "$package" local/codewords
+sed -n '/^```stet$/,/^```$/p' "$package/README.md" | grep -v '^```' > src/main.stet
+
+stet release > report 2>&1 || { cat report; exit 1; }
+if grep '^Proved .* claim' report; then
+  echo "a release that makes no claims had to prove the package's"
+  exit 1
+fi
+
+test "$(out/main)" = "lookahead: 1 symbol
+room: 1/4
+word 0
+word 1
+word 0"
