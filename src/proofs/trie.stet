@@ -63,7 +63,7 @@ spec fn Layout.has_edge(self, parent: Size, symbol: T, child: Size) -> Bool {
 // Nothing has been removed from an earlier tree.
 spec fn Layout.extends(self, earlier: Layout<T>) -> Bool {
   @nodes.size >= earlier.nodes.size
-    and (every edge, child in earlier.edges { @edges.get(edge) == child })
+    and (every edge, child in earlier.edges { @edges.has(edge) and @edges[edge] == child })
     and every id, node in earlier.nodes {
       (every word in node.ending { lists(@nodes[id].ending, word) })
         and every word in node.continuing { lists(@nodes[id].continuing, word) }
