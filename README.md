@@ -91,7 +91,7 @@ The terms that the claims use are in src/terms.stet, and the rules that take sev
 
 ### Where the proofs stop
 - They assume that memory doesn't run out, and don't say how long a call takes. A symbol of a recursive type could be nested deeply enough to use up the stack.
-- They're made for one type of symbol at a time. Here that's the two in proved.stet, which hold numbers, texts, lists, optionals and cases, and the demo's and the benchmark's. Your first release repeats some of them for your own type, which can take a minute.
+- They're made for one type of symbol at a time. Here that's the three in proved.stet, which hold numbers, texts, lists, optionals, cases and `()`, and the demo's and the benchmark's. The code only copies, compares and hashes symbols. If your program has any claim of its own, your first release repeats some of the proofs for your type, which can take a minute.
 - `encode` checks at run time that each word number is in the table, and panics if one isn't.
 - `stet add` doesn't read proofs, so it reports 2 calls of `panic`, 30 unproved guards and 5 loops that may not terminate. The two panics are the overflow and the divisor's check, and the claims rule out the rest. For the same reason, a program that says `must terminate` can't use the package, but your function that calls `check` can `claim terminates`.
 
@@ -99,4 +99,4 @@ The terms that the claims use are in src/terms.stet, and the rules that take sev
 - The room is in lowest terms, and an alphabet is refused exactly if it's too small. That `room` and `max_new_words` end, and that the big numbers under them don't panic, is only tested too.
 - Which of an ambiguity's readings comes `first`, what `from_texts` makes, and how results and errors are printed.
 
-In case a claim says the wrong thing, the verdict, the lookahead and the decoder are also compared with a model that keeps every reading. That covers all binary tables of up to three words of up to four symbols, small random tables, and tables of up to 400 words over as many as 256 symbols. slow/user_release.sh adds the package to a new project, and releases a program with twelve types of symbol.
+In case a claim says the wrong thing, the verdict, the lookahead and the decoder are also compared with a model that keeps every reading. That covers all binary tables of up to three words of up to four symbols, small random tables, and tables of up to 400 words over as many as 256 symbols. test/plain_release.sh releases the example above in a new project, and slow/user_release.sh releases a program that has a claim and thirteen types of symbol.

@@ -9,36 +9,17 @@ import ./src/decoder
 import ./src/kraft
 import ./src/limits { too_many_symbols }
 import ./src/lookahead
-import ./src/search { follow_leftovers }
-import ./src/terms {
-  Message, begins_message, collide, is_sound, is_sound_below, spelling, spelling_after_push, spells,
-}
-import ./src/trie { Trie }
+import ./src/terms { collide, is_sound, is_sound_below, spelling }
+import ./src/verdict
 
-pub type Verdict<T: Key + Copy + Owned> = sound(Code<T>) | ambiguous(Ambiguity<T>)
-
-// A table that `check` has found sound.
-pub type Code<T: Key + Copy + Owned> {
-  pub readonly words: List<List<T>>,
-  pub readonly lookahead: Lookahead,
-  trie: Frozen<Trie<T>>,
-}
-  claim is_sound(@words), @trie.words() == @words
-  claim @lookahead.is_exact_for(@words)
-
+pub type Verdict<T: Key + Copy + Owned> = verdict.Verdict<T>
+pub type Code<T: Key + Copy + Owned> = verdict.Code<T>
+pub type Ambiguity<T: Key + Copy + Owned> = verdict.Ambiguity<T>
 pub type Lookahead = lookahead.Lookahead
 pub type Decoder<T: Key + Copy + Owned> = decoder.Decoder<T>
 pub type DecodeError = decoder.DecodeError
 pub type Room = kraft.Room
 pub type AlphabetTooSmall = kraft.AlphabetTooSmall
-
-// A shortest string that can be read in two ways, and two different sequences of words that spell
-// it. `first` is the one that begins with the earlier word of the table.
-pub data Ambiguity<T: Key + Copy + Owned> {
-  symbols: List<T>,
-  first: List<Size>,
-  second: List<Size>,
-}
 
 // Says whether every message that these words can spell has only one reading. A table that repeats
 // a word, or has an empty one, is ambiguous.
@@ -53,56 +34,7 @@ pub fn check<T: Key + Copy + Owned>(words: [List<T>]) -> Verdict<T> {
   claim terminates
   claim never panics except [too_many_symbols]
 
-  if words.find_where(word => word.is_empty()) is some(empty) {
-    return :ambiguous(Ambiguity { symbols: [], first: [], second: [empty] })
-  }
-
-  trie = Trie<T>.new(words)
-  outcome = follow_leftovers(words, trie)
-  tie = outcome.tie else return :sound(Code {
-    words,
-    lookahead: lookahead.measure(words, trie, outcome),
-    trie: Frozen.of(trie),
-  })
-
-  (one, other) = outcome.tied_readings(words, tie)
-  (first, second) = if one[0] < other[0] { (one, other) } else { (other, one) }
-
-  // allow(slow-guard): encoding goes over the same words anyway.
-  :ambiguous(Ambiguity { symbols: encode(words, first), first, second })
-}
-
-// Returns a decoder for a stream. It shares the code's tables, so it's cheap to make, and may
-// outlive the code.
-pub fn Code.decoder(self) -> Decoder<T> {
-  claim result.words() == @words, result.input().size == 0, result.decoded().size == 0
-
-  decoder.for_sound_code(@trie)
-}
-
-// Returns the words of a whole message.
-pub fn Code.decode(self, symbols: [T]) -> List<Size> fails DecodeError {
-  claim if succeeds { spells(@words, result, symbols) }
-  claim if fails {
-    every message: Message { not spells(@words, message.words, symbols) }
-  }
-
-  // The error is for the first symbol that no message has there, or else for the end.
-  claim if fails error {
-    match error {
-      :unexpected_symbol(at) => 0 <= at < symbols.size
-        and begins_message(@words, symbols[..at])
-        and not begins_message(@words, symbols[..at + 1])
-      :unexpected_end(at) => at == symbols.size and begins_message(@words, symbols)
-    }
-  }
-
-  claim terminates
-  claim never panics except [too_many_symbols]
-
-  var stream = @decoder()
-  stream.push_all(symbols)
-  stream.finish()
+  verdict.check(words)
 }
 
 // Returns how much room a table leaves for more words. `alphabet_size` counts all the symbols that
@@ -121,13 +53,7 @@ pub fn encode<T: Key + Copy + Owned>(words: [List<T>], message: [Size]) -> List<
   require message.all(word => word < words.size)
   claim result == spelling(words, message)
 
-  var symbols = List<T>()
-  for at, word in message {
-    proof spelling_after_push(words, message[..at], word)
-    symbols.extend(words[word])
-  }
-
-  symbols
+  verdict.encode(words, message)
 }
 
 // Makes a table whose symbols are the characters of these texts.

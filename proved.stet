@@ -82,8 +82,8 @@ proof fn settles_in_time<T: Key + Copy + Owned>(
   }
 }
 
-// A user's release proves the package again for its own type of symbol, and fails if it can't. So
-// the functions below have it proved here for the kinds that have needed care.
+// A user who makes any claim has to prove the package again for their own type of symbol. So the
+// functions below have it proved here for the kinds that have needed care.
 pub type Mixed = plain | number(u8) | text(Text) | parts((Int, Text?), List<u8>)
 
 fn round_trip<T: Key + Copy + Owned>(words: [List<T>], message: [Size]) -> Bool {

@@ -1,6 +1,7 @@
 #!/bin/sh
-# Adds the package to a new project, and releases a program that uses many kinds of symbol. That
-# proves the package again for each kind, which takes minutes. Run it from the project's folder.
+# Adds the package to a new project, and releases a program that uses many kinds of symbol. Its
+# claim has the package's proved again for each kind, which takes minutes. Run it from the project's
+# folder.
 set -eu
 package=$PWD
 project=$(mktemp -d)

@@ -59,7 +59,7 @@ pub spec fn Decoder.input(self) -> [T] { @tree.input() }
 // The words of this message that it has released, whether or not they've been taken.
 pub spec fn Decoder.decoded(self) -> [Size] { @taken + @released }
 
-pub fn for_sound_code<T: Key + Copy + Owned>(take trie: Frozen<Trie<T>>) -> Decoder<T> {
+internal fn for_sound_code<T: Key + Copy + Owned>(take trie: Frozen<Trie<T>>) -> Decoder<T> {
   proved require is_sound(trie.words())
   claim result.words() == trie.words(), result.input().size == 0, result.decoded().size == 0
 

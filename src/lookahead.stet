@@ -35,7 +35,7 @@ pub spec fn Lookahead.is_exact_for<T: Key + Copy + Owned>(self, words: [List<T>]
   }
 }
 
-pub fn measure<T: Key + Copy + Owned>(
+internal fn measure<T: Key + Copy + Owned>(
   words: [List<T>],
   trie: Trie<T>,
   outcome: Outcome<T>,

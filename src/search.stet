@@ -43,7 +43,7 @@ pub data Outcome<T: Key + Copy + Owned> {
 
 // Follows leftovers from the shortest string up, so the first tie is for a shortest ambiguous
 // string.
-pub fn follow_leftovers<T: Key + Copy + Owned>(words: [List<T>], trie: Trie<T>) -> Outcome<T> {
+internal fn follow_leftovers<T: Key + Copy + Owned>(words: [List<T>], trie: Trie<T>) -> Outcome<T> {
   from words
   require words.all(word => word.size > 0)
   proved require trie.words() == words
@@ -187,7 +187,7 @@ pub spec fn Outcome.can_retrace(self, words: [List<T>], tie: Move) -> Bool {
 }
 
 // Returns the two readings that a move ties, by retracing the moves back to their opening.
-pub fn Outcome.tied_readings(self, words: [List<T>], tie: Move) -> (List<Size>, List<Size>) {
+internal fn Outcome.tied_readings(self, words: [List<T>], tie: Move) -> (List<Size>, List<Size>) {
   proved require @can_retrace(words, tie)
   claim result.0.size > 0, result.1.size > 0
   claim collide(words, result.0, result.1)

@@ -57,7 +57,7 @@ pub spec fn Tree.is_undecided(self) -> Bool {
 }
 
 // Returns a tree with one reading, which has no words yet.
-pub fn Tree.new(stream: ProofOnly<Stream<T>>) -> Tree<T> {
+internal fn Tree.new(stream: ProofOnly<Stream<T>>) -> Tree<T> {
   proved require stream.input.size == 0
   claim result.words() == stream.words, result.position == 0, result.has_reading == [true]
   claim result.settled().size == 0, result.is_undecided()
@@ -96,7 +96,7 @@ pub fn Tree.advance(edit self, symbol: T) {
 }
 
 // Adds a word that ends at the current position, and a reading that starts there.
-pub fn Tree.end_word(edit self, word: Size, start: Position) {
+internal fn Tree.end_word(edit self, word: Size, start: Position) {
   proved require 0 <= start < @position, @has_reading[start], not @has_reading[@position]
   proved require word < @words().size, @words()[word] == @input()[start..]
   claim @words() == (old self).words(), @input() == (old self).input(), @root() == (old self).root()
@@ -118,7 +118,7 @@ pub fn Tree.end_word(edit self, word: Size, start: Position) {
 }
 
 // Removes a reading, along with the words that no other reading has.
-pub fn Tree.drop_reading(edit self, start: Position) {
+internal fn Tree.drop_reading(edit self, start: Position) {
   proved require 0 <= start <= @position, @has_reading[start]
   proved require any other in 0..@has_reading.size { other != start and @has_reading[other] }
   claim @words() == (old self).words(), @input() == (old self).input(), @root() == (old self).root()

@@ -13,7 +13,7 @@ pub const root: Size = 0
 type Node { ending: List<Size> = [], continuing: List<Size> = [] }
 
 // What proofs know of a tree. Symbols have to be kept in a record like this, and not straight in a
-// ProofOnly, or proofs fail for those that hold a text or a list, and with them a user's release.
+// ProofOnly, or proofs fail for those that hold a text or a list.
 spec data Contents<T: Key + Copy + Owned> {
   words: List<List<T>> = [],
   prefixes: List<List<T>> = [[]],  // What each node stands for.
@@ -112,7 +112,7 @@ fn Trie.insert(edit self, word: Size, symbols: [T]) {
 }
 
 // Returns the node for a prefix that's one symbol longer, if some word begins that way.
-pub fn Trie.child(self, node: Size, symbol: T) -> Size? {
+internal fn Trie.child(self, node: Size, symbol: T) -> Size? {
   spec longer = @prefix(node) + [symbol]
 
   proved require @has_node(node)
@@ -123,7 +123,7 @@ pub fn Trie.child(self, node: Size, symbol: T) -> Size? {
 }
 
 // Returns the first word that's exactly this node's prefix.
-pub fn Trie.word_at(self, node: Size) -> Size? {
+internal fn Trie.word_at(self, node: Size) -> Size? {
   proved require @has_node(node)
   claim if result is some(word) { word < @words().size and @words()[word] == @prefix(node) }
   claim if result is none { not is_word(@words(), @prefix(node)) }
@@ -132,7 +132,7 @@ pub fn Trie.word_at(self, node: Size) -> Size? {
 }
 
 // Returns whether a longer word begins with this node's prefix.
-pub fn Trie.can_continue(self, node: Size) -> Bool {
+internal fn Trie.can_continue(self, node: Size) -> Bool {
   proved require @has_node(node)
   claim result == is_partial_word(@words(), @prefix(node))
 
