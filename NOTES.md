@@ -3,6 +3,7 @@
 ## Open questions about the spec
 - **What does "room for more words" measure?** Taken to be what the Kraft-McMillan inequality leaves: 1 minus the sum of `alphabet_size ^ -length` over the words. That limits how many words could be added, but doesn't say that a given word is safe to add. The caller states the alphabet's size, since a table may not use every symbol.
 - **Is lookahead counted in symbols or in words?** Taken to be symbols past the end of a word, since that's what a streaming decoder waits for. Textbooks often count words.
+- **Must words of many thousands of symbols be checked quickly?** Taken to be no, since the spec speaks of hand-designed codes. A check's time can grow with the square of each word's length, and no table is refused for its size. Avoiding that would take suffix links in the prefix tree, and new proofs of the search.
 
 ## Rules that must always hold
 1. If my code is called sound, no message can be read in two ways.

@@ -30,7 +30,7 @@ fn main() {
 
 Add the word `"10"`, and it prints `['0', '1', '0'] is both [0, 2] and [1, 0]` instead. demo/main.stet is a longer example.
 
-A word is a `List<T>`, where T is any type that can be a Map's key: bits, bytes, characters, texts, or your own variants and records. Results refer to a word by its position in the table, starting at 0.
+A word is a `List<T>`, where T is any type that can be a Map's key and doesn't borrow: bits, bytes, characters, texts (as `Text`, not `Str`), or your own variants and records. Results refer to a word by its position in the table, starting at 0.
 
 | Call | What it does |
 |-|-|
@@ -58,10 +58,10 @@ This is the most symbols past the end of a word that the decoder may need before
 With no bound, a decoder's memory grows for as long as a stream stays in doubt. If you don't trust the sender, give up when `held_symbols()` passes a limit of your own.
 
 ## Room
-With an alphabet of k symbols, a word of n symbols takes 1/k^n of the room, and a sound code never takes more than all of it (the Kraft-McMillan inequality). A `Room` is what's left, as an exact `numerator` and `denominator`. If it `is_full()`, no word can be added. If it `is_overfull()`, no words of those lengths are sound. `max_new_words(length)` is an upper limit, since a word that fits the room can still clash with the others, so `check` the new table.
+With an alphabet of k symbols, a word of n symbols takes 1/k^n of the room, and a sound code never takes more than all of it (the Kraft-McMillan inequality). A `Room` is what's left, as an exact `numerator` and `denominator`. If it `is_full()`, no word can be added. If it `is_overfull()`, no words of those lengths are sound. `max_new_words(length)` is an upper limit, since a word that fits the room can still clash with the others, so `check` the new table. If there's room, that number has about `length` digits, so limit a length that comes from outside.
 
 ## Speed
-A table of 100,000 words is checked in about a second, and typical codes decode at 9 to 40 million symbols a second (bench/main.stet). A check's time can grow with the square of a word's length, so one repetitive word of 20,000 symbols takes 6 seconds. Each symbol costs the decoder a step for each rival reading, and there are never more of those than the longest word has symbols.
+A table of 100,000 short words is checked in about a second, and typical codes decode at 9 to 40 million symbols a second (bench/main.stet). A check's time can grow with the square of each word's length, so one repetitive word of 20,000 symbols takes 6 seconds, a random one of 100,000 can take 9, and 1,000 repetitive words of 1,000 symbols take 12. If you don't trust a table, limit its size first. Each symbol costs the decoder a step for each rival reading, and there are never more of those than the longest word has symbols.
 
 ## What's proved
 The terms that the claims use are in src/terms.stet, and the rules that take several calls are in proved.stet.
@@ -93,7 +93,7 @@ The terms that the claims use are in src/terms.stet, and the rules that take sev
 - They assume that memory doesn't run out, and don't say how long a call takes. A symbol of a recursive type could be nested deeply enough to use up the stack.
 - They're made for one type of symbol at a time. Here that's the three in proved.stet, which hold numbers, texts, lists, optionals, cases and `()`, and the demo's and the benchmark's. The code only copies, compares and hashes symbols. If your program has any claim of its own, your first release repeats some of the proofs for your type, which can take a minute.
 - `encode` checks at run time that each word number is in the table, and panics if one isn't.
-- `stet add` doesn't read proofs, so it reports 2 calls of `panic`, 30 unproved guards and 5 loops that may not terminate. The two panics are the overflow and the divisor's check, and the claims rule out the rest. For the same reason, a program that says `must terminate` can't use the package, but your function that calls `check` can `claim terminates`.
+- `stet add` doesn't read proofs, so it reports 2 calls of `panic`, 30 unproved guards and 5 loops that may not terminate. The two panics are the overflow and the divisor's check, and the claims rule out the rest. For the same reason, a program that says `must terminate` can't use the package, but your function that calls `check` can `claim terminates`. A program that says `must not panic` can't use it either, but one that says `must only panic explicitly` can.
 
 ## What's only tested
 - The room is in lowest terms, and an alphabet is refused exactly if it's too small. That `room` and `max_new_words` end, and that the big numbers under them don't panic, is only tested too.

@@ -1,7 +1,7 @@
 // Decides whether a table of codewords can always be decoded in one way.
 //
-// A word is a list of symbols, of any type that can be a Map's key. Results refer to a word by its
-// position in the table, starting at 0.
+// A word is a list of symbols, of any type that can be a Map's key and doesn't borrow. Results
+// refer to a word by its position in the table, starting at 0.
 
 pub module
 
