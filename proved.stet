@@ -68,14 +68,12 @@ proof fn settles_in_time<T: Key + Copy + Owned>(
   start = spelling(words, settled).size
   size = words[next].size + bound
   if input.size < start + size { return }
-  spelling_splits(words, message, count)
   spelling_after_push(words, settled, next)
   prove every other: Message {
     if could_be(words, input, other.words) { (settled + [next]).is_prefix_of(other.words) }
   } by {
     spelling_splits(words, other.words, count)
     other_rest = Message { words: other.words[count..] }
-    prove spelling(words, other_rest.words)[..size] == input[start..start + size]
 
     // If their next words differed, the lookahead wouldn't be enough.
     prove not are_rivals(words, Message { words: message[count..] }.words, other_rest.words, bound)

@@ -55,7 +55,6 @@ proof fn readings_never_merge<T: Key + Copy + Owned>(tree: Tree<T>, start: Int, 
   claim not (tree.has_reading[tree.position] and ends_with_word_before(tree, start))
 
   if not tree.has_reading[tree.position] { return }
-  reading_is_true(tree, start)
   spelling_after_push(tree.words(), tree.histories[start], word)
 
   // Both histories spell the whole input, so they're the same and end with the same word.

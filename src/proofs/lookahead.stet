@@ -296,7 +296,6 @@ proof fn needs_more<T: Key + Copy + Owned>(
     }
   } by {
     (a, b) = (Message { words: [short] + trailer.words }, Message { words: [long] + leader.words })
-    prove spelling(words, a.words) == words[short] + spelling(words, trailer.words)
 
     // These are the two messages that it can't tell apart.
     prove are_rivals(words, a.words, b.words, lookahead)

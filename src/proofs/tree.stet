@@ -67,7 +67,6 @@ proof fn xor_of_few(parents: [Int], parent: Int) {
   if parents.size == 0 { return }
   earlier = parents[..parents.size - 1]
   xor_of_few(earlier, parent)
-  prove (0 ^ earlier.size) == earlier.size
 }
 
 proof fn xor_after_change(parents: [Int], child: Int, parent: Int, at: Int) {
