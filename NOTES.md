@@ -1,9 +1,7 @@
 # Notes
 
 ## Open questions about the spec
-- **What does "room for more words" measure?** Taken to be what the Kraft-McMillan inequality leaves: 1 minus the sum of `alphabet_size ^ -length` over the words. That limits how many words could be added, but doesn't say that a given word is safe to add. The caller states the alphabet's size, since a table may not use every symbol.
-- **Is lookahead counted in symbols or in words?** Taken to be symbols past the end of a word, since that's what a streaming decoder waits for. Textbooks often count words.
-- **Must words of many thousands of symbols be checked quickly?** Taken to be no, since the spec speaks of hand-designed codes. A check's time can grow with the square of each word's length, and no table is refused for its size. Avoiding that would take suffix links in the prefix tree, and new proofs of the search.
+- **Does "if I'm told that none fits, none does" cover a request for several words?** Taken to be about one word, like the sentence before it. For several, failure 4 means that the first fit fell short at every length, and a cleverer choice might not have.
 
 ## Rules that must always hold
 1. If my code is called sound, no message can be read in two ways.
@@ -14,6 +12,9 @@
 6. The decoder never needs more lookahead than I was told, and a code with no bound is labeled that way.
 7. The room that I'm told of is exact, however long the words are.
 8. Checking and decoding always end, and no table or stream makes them panic, short of 2^56 symbols in one count.
+9. A grown code is sound and within my lookahead limit, and every old message decodes to the same word numbers.
+10. If I ask for one word, no shorter word would meet my request. If I'm told that none fits, none does.
+11. A search for new words gives up rather than hang. Giving up never passes for "none fits", and never changes which words I get.
 
 ## Other rules
 - The same table, in the same order, always gives the same ambiguous string, even if several are equally short.
@@ -22,3 +23,9 @@
 - An empty table is sound, and its only message is the empty one.
 - An alphabet has at least one symbol, and there's never room for a word of length 0.
 - A decoder's positions count symbols from 0, and start again after each `finish`.
+- New words all have one length, the shortest at which a first fit in my alphabet's order finds enough. Each length is tried under the code's present lookahead, and then afresh under my limit if that's looser.
+- A request's failures come in this order: a bad alphabet, a limit below the present lookahead, a full table, no length that gives enough words. Zero words can only fail in the first two ways.
+- Of an alphabet's faults, being empty comes first, then its first repeat, then the first symbol that it lacks in the table, and then in the beginning.
+- A full table, and a length with too little room for my count, take no effort, so they're settled even with an effort of 0.
+- A prefix code with a limit of 0 is answered within seconds. With the default effort, any request of a few hundred short words returns within about ten.
+- Effort is counted in steps and not in time, so a request gets the same answer on any machine.
