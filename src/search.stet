@@ -6,6 +6,7 @@
 // can use up a leftover with nothing to spare. Every leftover is the ending of a word, so the
 // search ends.
 
+import ./effort { Effort, OutOfEffort, steps_per_record }
 import ./limits { add_lengths }
 import ./terms { Message, collide, is_message, is_sound, is_sound_below, spelling }
 import ./trie { Trie, overlap }
@@ -43,20 +44,28 @@ pub data Outcome<T: Key + Copy + Owned> {
 
 // Follows leftovers from the shortest string up, so the first tie is for a shortest ambiguous
 // string.
-internal fn follow_leftovers<T: Key + Copy + Owned>(words: [List<T>], trie: Trie<T>) -> Outcome<T> {
+internal fn follow_leftovers<T: Key + Copy + Owned>(
+  words: [List<T>],
+  trie: Trie<T>,
+  edit effort: Effort,
+) -> Outcome<T> fails OutOfEffort {
   from words
   require words.all(word => word.size > 0)
   proved require trie.words() == words
-  claim if result.tie is some(tie) {
-    result.can_retrace(words, tie) and is_sound_below(words, result.rivalries[tie.rivalry].length)
-  } else {
-    is_sound(words) and result.is_complete(words)
+  claim if (old effort).steps_left is none { succeeds }
+  claim if succeeds {
+    if result.tie is some(tie) {
+      result.can_retrace(words, tie) and is_sound_below(words, result.rivalries[tie.rivalry].length)
+    } else {
+      is_sound(words) and result.is_complete(words)
+    }
   }
 
   var search = Search<T>.new(words)
   while search.queue.pop(is_shorter) is some(next) {
     invariant search.is_valid(words) and search.has_lost_nothing(words)
     invariant is_heap(search.queue.items(), is_shorter)
+    invariant if (old effort).steps_left is none { effort.steps_left is none }
     decreases (unseen_endings(words, search.ids), search.total_length(), search.queue.items().size)
 
     // A shorter way to this rivalry was found after it was queued.
@@ -67,7 +76,7 @@ internal fn follow_leftovers<T: Key + Copy + Owned>(words: [List<T>], trie: Trie
     proof sound_below(words, search.rivalries, next.length)
 
     spec popped = search
-    if search.try_moves(words, trie, next.rivalry) is some(tie) {
+    if search.try_moves(words, trie, next.rivalry, edit effort) is some(tie) {
       return Outcome { rivalries: take search.rivalries, links: take search.links, tie }
     }
 
@@ -98,19 +107,29 @@ fn Search.new(words: [List<T>]) -> Search<T> {
 }
 
 // Records where each of a rivalry's moves leads, but stops at one that ties, and returns it.
-fn Search.try_moves(edit self, words: [List<T>], trie: Trie<T>, id: Size) -> Move? {
+fn Search.try_moves(
+  edit self,
+  words: [List<T>],
+  trie: Trie<T>,
+  id: Size,
+  edit effort: Effort,
+) -> Move? fails OutOfEffort {
   from words
   proved require trie.words() == words, @is_valid(words), id < @rivalries.size
   proved require is_heap(@queue.items(), is_shorter)
   claim @is_valid(words), @extends(old self), is_heap(@queue.items(), is_shorter)
   claim @has_no_more_work(words, old self)
-  claim if result is some(tie) {
-    tie.rivalry == id and is_tie(words, @rivalries, tie)
-  } else {
-    is_expanded(words, @rivalries, id) and is_linked(words, @links, id, @rivalries[id].leftover)
+  claim if (old effort).steps_left is none { succeeds and effort.steps_left is none }
+  claim if succeeds {
+    if result is some(tie) {
+      tie.rivalry == id and is_tie(words, @rivalries, tie)
+    } else {
+      is_expanded(words, @rivalries, id) and is_linked(words, @links, id, @rivalries[id].leftover)
+    }
   }
 
   Rivalry { leftover, length, .. } = @rivalries[id]
+  effort.spend(leftover.size)
   candidates = trie.overlapping_words(leftover)
   for at, word in candidates {
     invariant @is_valid(words) and id < @rivalries.size
@@ -130,6 +149,7 @@ fn Search.try_moves(edit self, words: [List<T>], trie: Trie<T>, id: Size) -> Mov
       last_move: move,
     }
 
+    effort.spend(steps_per_record + next.leftover.size)
     prove follows(@rivalries[id], symbols, next)
     proof leaves_ending(words, leftover, word, next.leftover)
     spec earlier = @rivalries

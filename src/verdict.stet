@@ -1,6 +1,7 @@
 // Checks a table, and returns either a code that can decode or an ambiguity.
 
 import ./decoder { DecodeError, Decoder }
+import ./effort { Effort, OutOfEffort }
 import ./limits { too_many_symbols }
 import ./lookahead { Lookahead }
 import ./search { follow_leftovers }
@@ -39,12 +40,28 @@ pub fn check<T: Key + Copy + Owned>(words: [List<T>]) -> Verdict<T> {
   claim terminates
   claim never panics except [too_many_symbols]
 
+  var effort = Effort { steps_left: none }
+  check_within(words, edit effort) catch _ { never }
+}
+
+// Checks a table, unless that would take more steps than are left.
+internal fn check_within<T: Key + Copy + Owned>(words: [List<T>], edit effort: Effort) -> Verdict<T>
+    fails OutOfEffort {
+  claim if (old effort).steps_left is none { succeeds }
+  claim if succeeds and result is :sound(code) { is_sound(words) and code.words == words }
+  claim if succeeds and result is :ambiguous(found) {
+    collide(words, found.first, found.second)
+      and found.symbols == spelling(words, found.first)
+      and is_sound_below(words, found.symbols.size)
+  }
+
+  for word in words { effort.spend_on_word(word.size) }
   if words.find_where(word => word.is_empty()) is some(empty) {
     return :ambiguous(Ambiguity { symbols: [], first: [], second: [empty] })
   }
 
   trie = Trie<T>.new(words)
-  outcome = follow_leftovers(words, trie)
+  outcome = follow_leftovers(words, trie, edit effort)
   tie = outcome.tie else return :sound(Code {
     words,
     lookahead: lookahead.measure(words, trie, outcome),
