@@ -172,6 +172,28 @@ pub fn Room.max_new_words(self, length: Size) -> Nat {
   division.quotient
 }
 
+// Returns the least length at which this many words fit, unless that's more than `longest`. Unlike
+// `max_new_words`, it counts the empty string, which can be what follows a word's beginning.
+internal fn Room.shortest_fit(self, count: Size, longest: Size) -> Size? {
+  require count > 0
+  claim if result is some(length) { length <= longest and @fits(count, length) }
+  claim every length in 0..(result else longest + 1) { not @fits(count, length) }
+
+  if @is_full() or @is_overfull() { return none }
+  radix = Nat.from_u64(u64(@alphabet_size))
+  needed = @denominator.mul(Nat.from_u64(u64(count)))
+  var offered = @numerator.magnitude
+  for length in 0..=longest {
+    if offered.compare(needed) >= 0 { return length }
+
+    // With one symbol, longer words are no more plentiful.
+    if @alphabet_size == 1 { break }
+    offered = offered.mul(radix)
+  }
+
+  none
+}
+
 // `gcd` isn't proved, so this checks that its answer really is a factor.
 fn exact_quotient(dividend: Nat, factor: Nat) -> Nat {
   claim factor.value() > 0, result.value() * factor.value() == dividend.value()
