@@ -9,6 +9,8 @@ import ./src/decoder
 import ./src/kraft
 import ./src/limits { too_many_symbols }
 import ./src/lookahead
+import ./src/request as requests
+import ./src/suggest as suggestions
 import ./src/terms { collide, is_sound, is_sound_below, spelling }
 import ./src/verdict
 
@@ -20,6 +22,11 @@ pub type Decoder<T: Key + Copy + Owned> = decoder.Decoder<T>
 pub type DecodeError = decoder.DecodeError
 pub type Room = kraft.Room
 pub type AlphabetTooSmall = kraft.AlphabetTooSmall
+pub type Request<T: Key + Copy + Owned> = requests.Request<T>
+pub type Suggestion<T: Key + Copy + Owned> = suggestions.Suggestion<T>
+pub type SuggestError<T: Key + Copy + Owned> = requests.SuggestError<T>
+
+pub const default_effort: Size = requests.default_effort
 
 // Says whether every message that these words can spell has only one reading. A table that repeats
 // a word, or has an empty one, is ambiguous.
@@ -46,6 +53,13 @@ pub fn room<T: Key + Copy + Owned>(words: [List<T>], alphabet_size: Int) -> Room
   }
 
   kraft.measure(words, alphabet_size)
+}
+
+// Returns new words that are safe to add to a code together, and the code with them added. They're
+// the first fit in dictionary order, at the shortest length that has enough.
+pub fn suggest<T: Key + Copy + Owned>(code: Code<T>, request: Request<T>) -> Suggestion<T>
+    fails SuggestError<T> {
+  suggestions.grow(code, request)
 }
 
 // Returns the string that a sequence of words spells.

@@ -107,3 +107,117 @@ test "a table that repeats a word many times isn't searched pair by pair" {
   expect check(List.filled(50_000, "abc".char_list())) is :ambiguous(found)
     and found.symbols.size == 3
 }
+
+const trillion = 1_000_000_000_000
+
+fn asking(
+  count: Size,
+  alphabet: Str = "01",
+  longest: Size = 8,
+  beginning: Str = "",
+  limit: Lookahead? = none,
+  effort: Size = default_effort,
+) -> Request<Char> {
+  Request {
+    alphabet: alphabet.char_list(),
+    count,
+    longest,
+    beginning: beginning.char_list(),
+    lookahead_limit: limit,
+    effort,
+  }
+}
+
+// Returns the new words, and the grown code's lookahead.
+fn suggested(texts: [Str], request: Request<Char>) -> (Text, Lookahead) {
+  Suggestion { words, code } = suggest(code_of(texts), request)
+  expect code.words == from_texts(texts) + words
+  (words.map(word => word.map(symbol => "{symbol}").join("")).join(" "), code.lookahead)
+}
+
+test suggested {
+  ["0", "10"], asking(1)                       => ("11", :bounded(0))
+  ["0", "10"], asking(2)                       => ("110 111", :bounded(0))
+  ["0", "10"], asking(2, limit: :unbounded)    => ("110 111", :bounded(0))
+  ["0", "10"], asking(3)                       => ("1100 1101 1110", :bounded(0))
+  ["0", "10"], asking(3, "10")                 => ("1111 1110 1101", :bounded(0))
+  ["0", "01"], asking(1)                       => ("011", :bounded(1))
+  ["0", "01"], asking(1, limit: :unbounded)    => ("11", :unbounded)
+  ["0", "01"], asking(2, limit: :bounded(3))   => ("0110 0111", :bounded(1))
+  ["0", "1"], asking(0)                        => ("", :bounded(0))
+  ["0", "1"], asking(2, "012")                 => ("20 21", :bounded(0))
+  ["aaaaa", "b", "ab", "baa"], asking(1, "ab") => ("abaa", :unbounded)
+  ["aaaaa", "b", "ab", "baa"], asking(3, "ab") => ("abaaab abaaba abaabb", :unbounded)
+  [], asking(3)                                => ("00 01 10", :bounded(0))
+  [], asking(1, "a")                           => ("a", :bounded(0))
+}
+
+test "a grown code decodes, and the old one is untouched" {
+  code = code_of(["0", "10"])
+  expect suggest(code, asking(3)).code.decode("0110110".char_list()) == [0, 3, 1]
+  expect code.words == from_texts(["0", "10"])
+}
+
+test "a beginning may take more lookahead" {
+  vowels = ["a", "y", "u"]
+  expect suggested(vowels, asking(1, "auy'", beginning: "ya")) fails :none_fits
+  expect suggested(vowels, asking(1, "auy'", beginning: "ya", limit: :bounded(1))) fails :none_fits
+  expect suggested(vowels, asking(1, "auy'", beginning: "ya", limit: :bounded(2)))
+    == ("ya'", :bounded(2))
+}
+
+test "a new word may be the beginning itself" {
+  request = asking(1, "achs", beginning: "sh", limit: :bounded(1))
+  expect suggested(["a", "s", "ch"], request) == ("sh", :bounded(1))
+}
+
+test "a bad alphabet is refused first, even if no words are wanted" {
+  count = each(0, 1)
+  expect suggested(["0", "1"], asking(count, "")) fails :empty_alphabet
+  expect suggested(["0", "1"], asking(count, "0")) fails :missing_symbol('1')
+  expect suggested(["0", "1"], asking(count, "010")) fails :repeated_symbol('0')
+  expect suggested(["0", "1"], asking(count, beginning: "2")) fails :missing_symbol('2')
+  expect suggested(["0", "1"], asking(count, "00", beginning: "2")) fails :repeated_symbol('0')
+  expect suggested(
+    ["0", "01"],
+    asking(count, "0", beginning: "2", limit: :bounded(0)),
+  ) fails :missing_symbol('1')
+}
+
+test "a limit below the code's lookahead is refused, even if the table is full" {
+  count = each(0, 1)
+  expect suggested(["0", "01"], asking(count, limit: :bounded(0))) fails :limit_too_low(:bounded(1))
+  limit = Lookahead.bounded(each(0, 5, trillion))
+  expect suggested(
+    ["aaaaa", "b", "ab", "baa"],
+    asking(count, "ab", limit: limit),
+  ) fails :limit_too_low(:unbounded)
+  expect suggested(["0", "01", "11"], asking(count, limit: limit)) fails :limit_too_low(:unbounded)
+}
+
+test "a full table, or too little room, is settled with no effort" {
+  effort = each(0, default_effort)
+  expect suggested(
+    ["0", "1"],
+    asking(1, longest: each(0, 8, trillion), effort: effort),
+  ) fails :table_full
+  expect suggested(["0", "10"], asking(3, longest: 3, effort: effort)) fails :none_fits
+  expect suggested([], asking(2, "a", each(8, trillion), effort: effort)) fails :none_fits
+  expect suggested([], asking(trillion, longest: 39, effort: effort)) fails :none_fits
+  expect suggested([], asking(1, longest: 0, effort: effort)) fails :none_fits
+  expect suggested([], asking(1, longest: 2, beginning: "000", effort: effort)) fails :none_fits
+}
+
+fn message_of(error: SuggestError<Char>) -> Text { "{error}" }
+
+test message_of {
+  :empty_alphabet             => "the alphabet is empty"
+  :repeated_symbol('0')       => "the alphabet repeats the symbol 0"
+  :missing_symbol('1')        => "the alphabet lacks the symbol 1"
+  :limit_too_low(:bounded(1)) => "the limit is below the code's lookahead of 1 symbol"
+  :limit_too_low(:bounded(2)) => "the limit is below the code's lookahead of 2 symbols"
+  :limit_too_low(:unbounded)  => "the limit is below the code's lookahead, which is unbounded"
+  :table_full                 => "the table is full for this alphabet"
+  :none_fits                  => "no length up to the longest gives enough words"
+  :gave_up(40)                => "the search ran out of effort at length 40"
+}

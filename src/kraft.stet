@@ -64,6 +64,13 @@ pub fn measure<T: Key + Copy + Owned>(words: [List<T>], alphabet_size: Int) -> R
   for word in words { symbols.extend(word) }
   needed = max(symbols.size, 1)
   if alphabet_size < needed { fail AlphabetTooSmall { alphabet_size, needed } }
+  room_left(words, alphabet_size)
+}
+
+// Measures the room for an alphabet that's known to have the table's symbols.
+internal fn room_left<T: Key + Copy + Owned>(words: [List<T>], alphabet_size: Int) -> Room {
+  require alphabet_size >= 1
+  claim result.alphabet_size == alphabet_size, result.is_exact_for(words)
 
   radix = Integer.from_int(alphabet_size)
   (free, longest) = free_parts(words, radix)

@@ -26,6 +26,11 @@ Lookahead is Shown {
   }
 }
 
+internal fn Lookahead.is_within(self, limit: Lookahead) -> Bool {
+  :bounded(most) = limit else return true
+  self is :bounded(symbols) and symbols <= most
+}
+
 // Whether this is the least lookahead that's enough for these words, or none is enough.
 pub spec fn Lookahead.is_exact_for<T: Key + Copy + Owned>(self, words: [List<T>]) -> Bool {
   match self {

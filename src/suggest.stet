@@ -1,0 +1,88 @@
+// Finds words that are safe to add to a sound code, by a first fit in dictionary order.
+
+import ./dictionary { Cursor }
+import ./effort { Effort, OutOfEffort }
+import ./kraft
+import ./lookahead { Lookahead }
+import ./request { Request, SuggestError }
+import ./verdict { Code, check, check_within }
+
+// The new words, and a code whose table is the old words and then those.
+pub data Suggestion<T: Key + Copy + Owned> { words: List<List<T>>, code: Code<T> }
+
+pub fn grow<T: Key + Copy + Owned>(code: Code<T>, request: Request<T>) -> Suggestion<T>
+    fails SuggestError<T> {
+  if request.alphabet_error(code.words) is some(error) { fail error }
+  limit = request.lookahead_limit else code.lookahead
+  if not code.lookahead.is_within(limit) { fail :limit_too_low(code.lookahead) }
+  if request.count == 0 { return Suggestion { words: [], code } }
+
+  room = kraft.room_left(code.words, request.alphabet.size)
+  if room.is_full() { fail :table_full }
+  shortest = room.shortest_fit(request.count, request.longest) else fail :none_fits
+
+  words = search_lengths(code, request, limit, max(shortest, request.beginning.size))
+  :sound(grown) = check(code.words + words) else never
+  Suggestion { words, code: grown }
+}
+
+// Returns the words of the first length, from `shortest` up, that has enough.
+fn search_lengths<T: Key + Copy + Owned>(
+  code: Code<T>,
+  request: Request<T>,
+  limit: Lookahead,
+  shortest: Size,
+) -> List<List<T>> fails SuggestError<T> {
+  var effort = Effort { steps_left: request.effort }
+  for length in max(shortest, 1)..=request.longest {
+    {
+      // Lookahead is only spent where it buys shorter words.
+      if first_fit(code, request, length, code.lookahead, edit effort) is some(words) {
+        return words
+      }
+
+      if limit != code.lookahead
+          and first_fit(code, request, length, limit, edit effort) is some(words) {
+        return words
+      }
+    } catch _ {
+      fail :gave_up(length)
+    }
+  }
+
+  fail :none_fits
+}
+
+// Keeps each string of this length that's safe with those kept so far, until there are enough.
+fn first_fit<T: Key + Copy + Owned>(
+  code: Code<T>,
+  request: Request<T>,
+  length: Size,
+  limit: Lookahead,
+  edit effort: Effort,
+) -> List<List<T>>? fails OutOfEffort {
+  effort.spend_on_word(length)
+  var cursor = Cursor<T>.new(request.alphabet, request.beginning, length), kept = List<List<T>>()
+  loop {
+    if is_safe(code, kept, cursor.string, limit, edit effort) {
+      kept.push(cursor.string)
+      if kept.size == request.count { return kept }
+    }
+
+    if not cursor.skip(length) { return none }
+  }
+}
+
+// Returns whether the code is still sound and within the limit, with the kept words and this one.
+fn is_safe<T: Key + Copy + Owned>(
+  code: Code<T>,
+  kept: [List<T>],
+  word: List<T>,
+  limit: Lookahead,
+  edit effort: Effort,
+) -> Bool fails OutOfEffort {
+  var table = copy code.words
+  table.extend(kept)
+  table.push(word)
+  check_within(table, edit effort) is :sound(grown) and grown.lookahead.is_within(limit)
+}
