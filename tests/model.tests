@@ -104,3 +104,42 @@ pub fn settled_words(readings: [Reading]) -> List<Size> {
 
   settled
 }
+
+// Whether a table is sound, and needs no more than this lookahead. None is no limit.
+pub fn is_safe(words: [Word], limit: Int?) -> Bool {
+  if shortest_ambiguous_size(words) is not none { return false }
+  most = limit else return true
+  lookahead(words) is some(needed) and needed <= most
+}
+
+// Returns all of the strings of this length, in dictionary order.
+pub fn strings(alphabet: [Symbol], length: Int) -> List<Word> {
+  if length == 0 { return [[]] }
+  strings(alphabet, length - 1).flat_map(stem => alphabet.map(symbol => stem + [symbol]))
+}
+
+// Returns the new words for a sound code, or none if no length gives enough. It tries every string
+// of every length, whatever the room.
+pub fn new_words(
+  words: [Word],
+  alphabet: [Symbol],
+  count: Int,
+  longest: Int,
+  beginning: [Symbol],
+  limit: Int?,
+) -> List<Word>? {
+  for length in 1..=longest {
+    for most in [lookahead(words), limit] {
+      var kept = List<Word>()
+      for string in strings(alphabet, length) {
+        if string.starts_with(beginning) and is_safe(words + kept + [string], most) {
+          kept.push(string)
+        }
+
+        if kept.size == count { return kept }
+      }
+    }
+  }
+
+  none
+}
