@@ -208,6 +208,52 @@ test "a full table, or too little room, is settled with no effort" {
   expect suggested([], asking(1, longest: 2, beginning: "000", effort: effort)) fails :none_fits
 }
 
+// The words 0, 10, 110 and so on.
+fn comb(size: Size) -> List<Text> { List.filled_by(size, ones => "{"1".repeat(ones)}0") }
+
+test "a prefix code of long words is answered without trying every string" {
+  size = each(40, 1000)
+  (texts, ones) = (comb(size), "1".repeat(size))
+  words = texts.map(text => text[..])
+  expect suggested(words, asking(1, longest: size + 24)) == (ones, :bounded(0))
+  expect suggested(words, asking(2, longest: size + 24)) == ("{ones}0 {ones}1", :bounded(0))
+}
+
+test "a prefix code that's full after the beginning is settled with no effort" {
+  request = asking(1, longest: trillion, beginning: each("0", "00", "001", "10", "101"), effort: 0)
+  expect suggested(["00", "010", "011", "10"], request) fails :none_fits
+}
+
+test "a prefix code's search starts where there's room after the beginning" {
+  words = comb(200).map(text => "1{text}")
+  request = asking(1, longest: trillion, beginning: "1", effort: 50_000)
+  expect suggested(words.map(word => word[..]), request).0 == "1".repeat(201)
+}
+
+test "a trillion words are given up on, at the first length with room" {
+  set_time_limit(120s)
+  expect suggested([], asking(trillion, longest: 64)) fails :gave_up(40)
+}
+
+test "a code of 250 bytes gets 1,000 words of two" {
+  bytes = List.filled_by(256, byte => u8(byte))
+  :sound(code) = check(bytes[..250].map(byte => [byte].list())) else panic("the bytes differ")
+  found = suggest(code, Request { alphabet: bytes, count: 1000, longest: 8 })
+  expect found.words == List.filled_by(1000, at => [u8(250 + at / 256), u8(at % 256)].list())
+  expect found.words[999] == [253, 231]
+}
+
+test "with lookahead, strings that clash are skipped, and a search of the rest gives up" {
+  // After 0, 01, 011 and so on, the next word is the last of 2^40 strings that begin with 0.
+  texts = List.filled_by(40, ones => "0{"1".repeat(ones)}")
+  words = texts.map(text => text[..])
+  expect suggested(words, asking(1, longest: 64, beginning: "0"))
+    == ("0{"1".repeat(40)}", :bounded(1))
+
+  // Those that begin with 1 have to be checked one by one.
+  expect suggested(words, asking(1, longest: 64, effort: 1_000_000)) fails :gave_up(40)
+}
+
 fn message_of(error: SuggestError<Char>) -> Text { "{error}" }
 
 test message_of {

@@ -5,6 +5,7 @@ import ./effort { Effort, OutOfEffort }
 import ./kraft
 import ./lookahead { Lookahead }
 import ./request { Request, SuggestError }
+import ./trie { Trie, root }
 import ./verdict { Code, check, check_within }
 
 // The new words, and a code whose table is the old words and then those.
@@ -20,10 +21,32 @@ pub fn grow<T: Key + Copy + Owned>(code: Code<T>, request: Request<T>) -> Sugges
   room = kraft.room_left(code.words, request.alphabet.size)
   if room.is_full() { fail :table_full }
   shortest = room.shortest_fit(request.count, request.longest) else fail :none_fits
+  with_beginning = shortest_with_beginning(code, request, limit) else fail :none_fits
 
-  words = search_lengths(code, request, limit, max(shortest, request.beginning.size))
+  words = search_lengths(code, request, limit, max(shortest, with_beginning))
   :sound(grown) = check(code.words + words) else never
   Suggestion { words, code: grown }
+}
+
+// Returns the least length at which enough words fit after the beginning. In a prefix code, the
+// words that overlap the beginning take their share of that room, and may take it all.
+fn shortest_with_beginning<T: Key + Copy + Owned>(
+  code: Code<T>,
+  request: Request<T>,
+  limit: Lookahead,
+) -> Size? {
+  Request { alphabet, count, longest, beginning, .. } = request
+  if longest < beginning.size { return none }
+  var endings = List<List<T>>()
+  if limit == :bounded(0) {
+    for index in code.trie.overlapping_words(beginning) {
+      word = code.words[index]
+      endings.push(word[min(beginning.size, word.size)..])
+    }
+  }
+
+  room = kraft.room_left(endings, alphabet.size)
+  beginning.size + try room.shortest_fit(count, longest - beginning.size)
 }
 
 // Returns the words of the first length, from `shortest` up, that has enough.
@@ -64,16 +87,43 @@ fn first_fit<T: Key + Copy + Owned>(
   effort.spend_on_word(length)
   var cursor = Cursor<T>.new(request.alphabet, request.beginning, length), kept = List<List<T>>()
   loop {
-    if is_safe(code, kept, cursor.string, limit, edit effort) {
+    clash = clash_size(code.trie, cursor.string, limit, edit effort)
+    if clash is none and is_safe(code, kept, cursor.string, limit, edit effort) {
       kept.push(cursor.string)
       if kept.size == request.count { return kept }
     }
 
-    if not cursor.skip(length) { return none }
+    if not cursor.skip(clash else length) { return none }
   }
 }
 
-// Returns whether the code is still sound and within the limit, with the kept words and this one.
+// If a string begins with a word, and then as much of another as the limit allows, a decoder
+// couldn't tell it from those two in time. Returns the size of that part, since no other string
+// that begins with it is safe either.
+fn clash_size<T: Key + Copy + Owned>(
+  trie: Trie<T>,
+  string: [T],
+  limit: Lookahead,
+  edit effort: Effort,
+) -> Size? fails OutOfEffort {
+  :bounded(most) = limit else return none
+  var node = root
+  for at, symbol in string {
+    effort.spend(1)
+    node = trie.child(node, symbol) else return none
+    end = at + 1 + most
+    if trie.word_at(node) is not none and end <= string.size {
+      matching = trie.matching_size(string[at + 1..end])
+      effort.spend(matching)
+      if matching == most { return end }
+    }
+  }
+
+  none
+}
+
+// Returns whether the code is still sound and within the limit, with the kept words and this one,
+// which has no clash.
 fn is_safe<T: Key + Copy + Owned>(
   code: Code<T>,
   kept: [List<T>],
@@ -81,6 +131,12 @@ fn is_safe<T: Key + Copy + Owned>(
   limit: Lookahead,
   edit effort: Effort,
 ) -> Bool fails OutOfEffort {
+  // A prefix code needs no check. No word begins this one, and the kept words are as long as it.
+  if limit == :bounded(0) {
+    effort.spend_on_word(word.size)
+    return code.trie.matching_size(word) < word.size
+  }
+
   var table = copy code.words
   table.extend(kept)
   table.push(word)

@@ -16,7 +16,7 @@ pub type Verdict<T: Key + Copy + Owned> = sound(Code<T>) | ambiguous(Ambiguity<T
 pub type Code<T: Key + Copy + Owned> {
   pub readonly words: List<List<T>>,
   pub readonly lookahead: Lookahead,
-  trie: Frozen<Trie<T>>,
+  internal readonly trie: Frozen<Trie<T>>,
 }
   claim is_sound(@words), @trie.words() == @words
   claim @lookahead.is_exact_for(@words)
