@@ -226,7 +226,9 @@ test "a prefix code that's full after the beginning is settled with no effort" {
 
 test "a prefix code's search starts where there's room after the beginning" {
   words = comb(200).map(text => "1{text}")
-  request = asking(1, longest: trillion, beginning: "1", effort: 50_000)
+
+  // That's enough effort for one length, and not for two.
+  request = asking(1, longest: trillion, beginning: "1", effort: 100_000)
   expect suggested(words.map(word => word[..]), request).0 == "1".repeat(201)
 }
 

@@ -1,6 +1,6 @@
 // A limit on how much work a search may do. It counts steps and not time, so that a search stops at
-// the same point on any machine. A step is about as much work as following one symbol through a
-// prefix tree.
+// the same point on any machine. The prices keep a step to a few nanoseconds, whichever kind of
+// work a request is mostly made of. bench/suggest.stet times each kind.
 
 // The steps that are left, or none if there's no limit.
 pub data Effort { steps_left: Size? }
@@ -10,6 +10,15 @@ pub data OutOfEffort {}
 // What it takes to keep a word or a leftover, apart from its symbols.
 pub const steps_per_record = 20
 
+// What it takes to follow a symbol through a prefix tree.
+pub const steps_per_lookup = 3
+
+// What it takes to add a node to a prefix tree that's too large for the processor's cache.
+pub const steps_per_node = 60
+
+// What it takes to put a word in a prefix tree that's small, or has most of its nodes already.
+pub fn steps_per_word(size: Size) -> Int { steps_per_record + steps_per_lookup * size }
+
 pub fn Effort.spend(edit self, steps: Int) fails OutOfEffort {
   require steps >= 0
   claim if old @steps_left is none { succeeds and @steps_left is none }
@@ -17,9 +26,4 @@ pub fn Effort.spend(edit self, steps: Int) fails OutOfEffort {
   left = @steps_left else return
   if steps > left { fail OutOfEffort {} }
   @steps_left = left - steps
-}
-
-// Pays for copying a word, putting it in a prefix tree and looking it up there.
-pub fn Effort.spend_on_word(edit self, size: Size) fails OutOfEffort {
-  @spend(steps_per_record + 3 * size)
 }

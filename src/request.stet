@@ -3,7 +3,7 @@
 import ./lookahead { Lookahead }
 
 // A few seconds' work.
-pub const default_effort: Size = 100_000_000
+pub const default_effort: Size = 500_000_000
 
 pub data Request<T: Key + Copy + Owned> {
   // All of the symbols that words may use, in order of preference.

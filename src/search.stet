@@ -6,7 +6,7 @@
 // can use up a leftover with nothing to spare. Every leftover is the ending of a word, so the
 // search ends.
 
-import ./effort { Effort, OutOfEffort, steps_per_record }
+import ./effort { Effort, OutOfEffort, steps_per_lookup, steps_per_record }
 import ./limits { add_lengths }
 import ./terms { Message, collide, is_message, is_sound, is_sound_below, spelling }
 import ./trie { Trie, overlap }
@@ -129,7 +129,9 @@ fn Search.try_moves(
   }
 
   Rivalry { leftover, length, .. } = @rivalries[id]
-  effort.spend(leftover.size)
+
+  // The leftover is looked up here, and again to measure the lookahead.
+  effort.spend(2 * steps_per_lookup * leftover.size)
   candidates = trie.overlapping_words(leftover)
   for at, word in candidates {
     invariant @is_valid(words) and id < @rivalries.size

@@ -1,7 +1,7 @@
 // Finds words that are safe to add to a sound code, by a first fit in dictionary order.
 
 import ./dictionary { Cursor }
-import ./effort { Effort, OutOfEffort }
+import ./effort { Effort, OutOfEffort, steps_per_lookup, steps_per_node, steps_per_word }
 import ./kraft
 import ./lookahead { Lookahead }
 import ./request { Request, SuggestError }
@@ -84,7 +84,8 @@ fn first_fit<T: Key + Copy + Owned>(
   limit: Lookahead,
   edit effort: Effort,
 ) -> List<List<T>>? fails OutOfEffort {
-  effort.spend_on_word(length)
+  // This pays for the beginning, which the new words will share in the grown code.
+  effort.spend(steps_per_node * length)
   var cursor = Cursor<T>.new(request.alphabet, request.beginning, length), kept = List<List<T>>()
   loop {
     clash = clash_size(code.trie, cursor.string, limit, edit effort)
@@ -109,12 +110,12 @@ fn clash_size<T: Key + Copy + Owned>(
   :bounded(most) = limit else return none
   var node = root
   for at, symbol in string {
-    effort.spend(1)
+    effort.spend(steps_per_lookup)
     node = trie.child(node, symbol) else return none
     end = at + 1 + most
     if trie.word_at(node) is not none and end <= string.size {
       matching = trie.matching_size(string[at + 1..end])
-      effort.spend(matching)
+      effort.spend(steps_per_lookup * matching)
       if matching == most { return end }
     }
   }
@@ -133,10 +134,14 @@ fn is_safe<T: Key + Copy + Owned>(
 ) -> Bool fails OutOfEffort {
   // A prefix code needs no check. No word begins this one, and the kept words are as long as it.
   if limit == :bounded(0) {
-    effort.spend_on_word(word.size)
-    return code.trie.matching_size(word) < word.size
+    if code.trie.matching_size(word) == word.size { return false }
+
+    // There may be millions of these to copy, and to check together at the end.
+    effort.spend(5 * steps_per_word(word.size))
+    return true
   }
 
+  effort.spend(steps_per_node * word.size)
   var table = copy code.words
   table.extend(kept)
   table.push(word)

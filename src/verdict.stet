@@ -1,7 +1,7 @@
 // Checks a table, and returns either a code that can decode or an ambiguity.
 
 import ./decoder { DecodeError, Decoder }
-import ./effort { Effort, OutOfEffort }
+import ./effort { Effort, OutOfEffort, steps_per_word }
 import ./limits { too_many_symbols }
 import ./lookahead { Lookahead }
 import ./search { follow_leftovers }
@@ -55,7 +55,7 @@ internal fn check_within<T: Key + Copy + Owned>(words: [List<T>], edit effort: E
       and is_sound_below(words, found.symbols.size)
   }
 
-  for word in words { effort.spend_on_word(word.size) }
+  for word in words { effort.spend(steps_per_word(word.size)) }
   if words.find_where(word => word.is_empty()) is some(empty) {
     return :ambiguous(Ambiguity { symbols: [], first: [], second: [empty] })
   }

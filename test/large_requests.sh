@@ -1,0 +1,22 @@
+#!/bin/sh
+# Runs the largest requests through a built program. Each has to get the same answer on any machine.
+# Together they take about 15 seconds, and the time limit leaves room for a slow, busy machine.
+set -eu
+folder=$(mktemp -d)
+trap 'rm -rf "$folder"' EXIT
+stet build bench/suggest.stet -o "$folder/suggest"
+timeout 120 "$folder/suggest" > "$folder/answers"
+diff - "$folder/answers" <<'END'
+1,000 words after 250 bytes: length 2
+1,000 long words after 250 bytes: length 10002
+1,000 words after 5,000 long ones: length 5010
+a million words: length 20
+a trillion words: the search ran out of effort at length 40
+1,000 words with lookahead: length 2
+many checks of a large table: the search ran out of effort at length 16
+many checks of a small table: the search ran out of effort at length 14
+many lengths: the search ran out of effort at length 2887
+one slow check: length 11001
+one check that's too slow: the search ran out of effort at length 1000000
+a very long beginning: length 3500001
+END
