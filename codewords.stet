@@ -59,6 +59,8 @@ pub fn room<T: Key + Copy + Owned>(words: [List<T>], alphabet_size: Int) -> Room
 // the first fit in dictionary order, at the shortest length that has enough.
 pub fn suggest<T: Key + Copy + Owned>(code: Code<T>, request: Request<T>) -> Suggestion<T>
     fails SuggestError<T> {
+  claim if succeeds { result.answers(code, request) }
+
   suggestions.grow(code, request)
 }
 

@@ -4,10 +4,10 @@
 // rejected for each guard in generic code that takes a claim to prove.
 must only panic explicitly
 
-import ./codewords { Code, encode }
+import ./codewords { Code, Request, encode }
 import ./src/terms {
   Message, are_rivals, could_be, is_enough_lookahead, is_settled, no_empty_word, only_reading,
-  spelling, spelling_after_push, spelling_splits,
+  spelling, spelling_after_growth, spelling_after_push, spelling_splits,
 }
 
 // A message decodes to exactly the words that spelled it.
@@ -49,6 +49,21 @@ pub fn streaming_undoes_encoding<T: Key + Copy + Owned>(code: Code<T>, message: 
   taken == message
 }
 
+// A message in the old code decodes to the same word numbers in a grown one.
+pub fn growing_keeps_messages<T: Key + Copy + Owned>(
+  code: Code<T>,
+  request: Request<T>,
+  message: [Size],
+) -> Bool {
+  require message.all(word => word < code.words.size)
+  claim succeeds and result
+
+  found = codewords.suggest(code, request) catch _ { return true }
+  proof spelling_after_growth(code.words, found.code.words, message)
+  decoded = found.code.decode(encode(code.words, message))
+  decoded == message
+}
+
 // Once the input has a message's next word and enough symbols after it, that word is settled too.
 proof fn settles_in_time<T: Key + Copy + Owned>(
   words: [List<T>],
@@ -84,16 +99,30 @@ proof fn settles_in_time<T: Key + Copy + Owned>(
 // functions below have it proved here for the kinds that have needed care.
 pub type Mixed = plain | number(u8) | text(Text) | parts((Int, Text?), List<u8>)
 
-fn round_trip<T: Key + Copy + Owned>(words: [List<T>], message: [Size]) -> Bool {
+fn round_trip<T: Key + Copy + Owned>(
+  words: [List<T>],
+  request: Request<T>,
+  message: [Size],
+) -> Bool {
   :sound(code) = codewords.check(words) else return true
   if not message.all(word => word < code.words.size) { return true }
-  decoding_undoes_encoding(code, message) and streaming_undoes_encoding(code, message)
+  decoding_undoes_encoding(code, message)
+    and streaming_undoes_encoding(code, message)
+    and growing_keeps_messages(code, request, message)
 }
 
-pub fn with_pairs(words: [List<(Int, Text?)>], message: [Size]) -> Bool {
-  round_trip(words, message)
+pub fn with_pairs(
+  words: [List<(Int, Text?)>],
+  request: Request<(Int, Text?)>,
+  message: [Size],
+) -> Bool {
+  round_trip(words, request, message)
 }
 
-pub fn with_mixed(words: [List<Mixed>], message: [Size]) -> Bool { round_trip(words, message) }
+pub fn with_mixed(words: [List<Mixed>], request: Request<Mixed>, message: [Size]) -> Bool {
+  round_trip(words, request, message)
+}
 
-pub fn with_tallies(words: [List<()>], message: [Size]) -> Bool { round_trip(words, message) }
+pub fn with_tallies(words: [List<()>], request: Request<()>, message: [Size]) -> Bool {
+  round_trip(words, request, message)
+}

@@ -1,36 +1,50 @@
 // Goes through the strings of one length that have a given beginning, in dictionary order.
 
+import ./terms { is_over, is_without_repeats }
+
+part proofs/dictionary
+
 // `choices` has the place in the alphabet of each symbol after the beginning. It stops at the one
 // that changed last, since the rest are the alphabet's first symbol. So a skip takes no time for
 // the symbols that it leaves alone, however long the string is.
 pub type Cursor<T: Key + Copy + Owned> {
   pub readonly string: List<T>,
-  alphabet: [T],
-  beginning_size: Size,
+  pub readonly alphabet: [T],
+  pub readonly beginning: [T],
   choices: List<Size> = [],
 }
+  claim @alphabet.size > 0, is_without_repeats(@alphabet), @beginning.is_prefix_of(@string)
+  claim are_chosen(@alphabet, @beginning.size, @choices, @string)
 
 // Starts at the first string.
 internal fn Cursor.new(alphabet: [T], beginning: [T], length: Size) -> Cursor<T> {
-  require alphabet.size > 0, beginning.size <= length
+  proved require alphabet.size > 0, is_without_repeats(alphabet), beginning.size <= length
+  claim result.alphabet == alphabet, result.beginning == beginning, result.string.size == length
 
   var string = copy beginning
   string.grow_to(length, alphabet[0])
-  Cursor { string, alphabet, beginning_size: beginning.size }
+  Cursor { string, alphabet, beginning }
 }
 
 // Moves to the next string that differs from this one within its first `size` symbols. Returns
 // false if there's none.
 internal fn Cursor.skip(edit self, size: Size) -> Bool {
-  require size <= @string.size
+  proved require size <= @string.size
+  claim @alphabet == old @alphabet, @beginning == old @beginning, @string.size == old @string.size
+  claim if result { precedes(@alphabet, old @string, @string) }
 
-  if size <= @beginning_size { return false }
-  @choices.grow_to(size - @beginning_size, 0)
+  start = @beginning.size
+  if size <= start { return false }
+  @choices.grow_to(size - start, 0)
   while @choices.pop() is some(choice) {
-    at = @beginning_size + @choices.size
+    invariant are_chosen(@alphabet, start, @choices, @string) and @string.size == old @string.size
+    invariant every at in 0..start + @choices.size { @string[at] == (old @string)[at] }
+
+    at = start + @choices.size
     if at < size and choice + 1 < @alphabet.size {
       @choices.push(choice + 1)
       @string[at] = @alphabet[choice + 1]
+      prove precedes_at(@alphabet, old @string, @string, at)
       return true
     }
 
@@ -38,4 +52,14 @@ internal fn Cursor.skip(edit self, size: Size) -> Bool {
   }
 
   false
+}
+
+// A symbol's position in the alphabet.
+spec fn place<T: Key + Copy + Owned>(alphabet: [T], symbol: T) -> Int {
+  alphabet.find(symbol) else alphabet.size
+}
+
+// Whether one string comes before another of its length.
+pub spec fn precedes<T: Key + Copy + Owned>(alphabet: [T], a: [T], b: [T]) -> Bool {
+  any at in 0..a.size { precedes_at(alphabet, a, b, at) }
 }

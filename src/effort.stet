@@ -19,9 +19,20 @@ pub const steps_per_node = 60
 // What it takes to put a word in a prefix tree that's small, or has most of its nodes already.
 pub fn steps_per_word(size: Size) -> Int { steps_per_record + steps_per_lookup * size }
 
+// Whether this is what's left of an earlier effort, after any number of steps.
+pub spec fn Effort.is_left_of(self, earlier: Effort) -> Bool {
+  (@steps_left is none) == (earlier.steps_left is none)
+    and (@steps_left else 0) <= (earlier.steps_left else 0)
+}
+
 pub fn Effort.spend(edit self, steps: Int) fails OutOfEffort {
   require steps >= 0
-  claim if old @steps_left is none { succeeds and @steps_left is none }
+  claim @is_left_of(old self)
+  claim if @steps_left is some(left) {
+    fails or left == (old @steps_left else 0) - steps
+  } else {
+    succeeds
+  }
 
   left = @steps_left else return
   if steps > left { fail OutOfEffort {} }

@@ -190,11 +190,14 @@ internal fn Room.shortest_fit(self, count: Size, longest: Size) -> Size? {
   radix = Nat.from_u64(u64(@alphabet_size))
   needed = @denominator.mul(Nat.from_u64(u64(count)))
   var offered = @numerator.magnitude
-  for length in 0..=longest {
+  for length in 0..longest + 1 {
+    invariant offered.value() == @numerator.value() * @alphabet_size.power(length)
+    invariant every shorter in 0..length { not @fits(count, shorter) }
+
     if offered.compare(needed) >= 0 { return length }
 
     // With one symbol, longer words are no more plentiful.
-    if @alphabet_size == 1 { break }
+    if @alphabet_size == 1 { return none }
     offered = offered.mul(radix)
   }
 

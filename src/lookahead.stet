@@ -7,7 +7,8 @@
 import ./limits { add_lengths }
 import ./search { Link, Move, Outcome, Rivalry, leaves }
 import ./terms {
-  Message, agree_for, are_rivals, begins_word, is_enough_lookahead, is_message, spelling,
+  Message, agree_for, are_rivals, begins_word, is_enough_lookahead, is_message, is_sound,
+  more_is_enough, spelling,
 }
 import ./trie { Trie, overlap }
 
@@ -29,6 +30,36 @@ Lookahead is Shown {
 internal fn Lookahead.is_within(self, limit: Lookahead) -> Bool {
   :bounded(most) = limit else return true
   self is :bounded(symbols) and symbols <= most
+}
+
+// Whether these words are sound, and need no more lookahead than this limit.
+pub spec fn Lookahead.allows<T: Key + Copy + Owned>(self, words: [List<T>]) -> Bool {
+  is_sound(words) and if self is :bounded(symbols) { is_enough_lookahead(words, symbols) }
+}
+
+// Comparing a sound code's lookahead with a limit tells whether the limit allows its words.
+pub proof fn allowed_if_within<T: Key + Copy + Owned>(
+  words: [List<T>],
+  lookahead: Lookahead,
+  limit: Lookahead,
+) {
+  require is_sound(words), lookahead.is_exact_for(words)
+  claim lookahead.is_within(limit) == limit.allows(words)
+
+  if lookahead.is_within(limit) { looser_allows(words, lookahead, limit) }
+}
+
+pub proof fn looser_allows<T: Key + Copy + Owned>(
+  words: [List<T>],
+  tighter: Lookahead,
+  limit: Lookahead,
+) {
+  require tighter.allows(words), tighter.is_within(limit)
+  claim limit.allows(words)
+
+  if tighter is :bounded(symbols) and limit is :bounded(most) {
+    more_is_enough(words, symbols, most)
+  }
 }
 
 // Whether this is the least lookahead that's enough for these words, or none is enough.

@@ -1,6 +1,7 @@
 // A request for new words, and the ways that it can fail.
 
 import ./lookahead { Lookahead }
+import ./terms { is_over, is_without_repeats }
 
 // A few seconds' work.
 pub const default_effort: Size = 500_000_000
@@ -51,11 +52,29 @@ SuggestError<T: Key + Copy + Owned + Shown> is Shown {
   }
 }
 
+// Whether the alphabet is good for this table and the beginning.
+pub spec fn Request.has_good_alphabet(self, words: [List<T>]) -> Bool {
+  @alphabet.size > 0
+    and is_without_repeats(@alphabet)
+    and is_over(@alphabet, @beginning)
+    and every word in words { is_over(@alphabet, word) }
+}
+
+// Whether a string has the alphabet, the beginning and a length that were asked for.
+pub spec fn Request.permits(self, string: [T]) -> Bool {
+  is_over(@alphabet, string) and @beginning.is_prefix_of(string) and string.size <= @longest
+}
+
 // Returns the first thing that's wrong with the alphabet, for a table of these words.
 internal fn Request.alphabet_error(self, words: [List<T>]) -> SuggestError<T>? {
+  claim (result is none) == @has_good_alphabet(words)
+
   if @alphabet.is_empty() { return :empty_alphabet }
   var symbols = Set<T>()
-  for symbol in @alphabet {
+  for at, symbol in @alphabet {
+    invariant is_without_repeats(@alphabet[..at])
+    invariant every other: T { symbols.has(other) == @alphabet[..at].has(other) }
+
     if not symbols.add(symbol) { return :repeated_symbol(symbol) }
   }
 

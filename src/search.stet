@@ -52,7 +52,7 @@ internal fn follow_leftovers<T: Key + Copy + Owned>(
   from words
   require words.all(word => word.size > 0)
   proved require trie.words() == words
-  claim if (old effort).steps_left is none { succeeds }
+  claim effort.is_left_of(old effort), succeeds or effort.steps_left is not none
   claim if succeeds {
     if result.tie is some(tie) {
       result.can_retrace(words, tie) and is_sound_below(words, result.rivalries[tie.rivalry].length)
@@ -65,7 +65,7 @@ internal fn follow_leftovers<T: Key + Copy + Owned>(
   while search.queue.pop(is_shorter) is some(next) {
     invariant search.is_valid(words) and search.has_lost_nothing(words)
     invariant is_heap(search.queue.items(), is_shorter)
-    invariant if (old effort).steps_left is none { effort.steps_left is none }
+    invariant effort.is_left_of(old effort)
     decreases (unseen_endings(words, search.ids), search.total_length(), search.queue.items().size)
 
     // A shorter way to this rivalry was found after it was queued.
@@ -119,7 +119,7 @@ fn Search.try_moves(
   proved require is_heap(@queue.items(), is_shorter)
   claim @is_valid(words), @extends(old self), is_heap(@queue.items(), is_shorter)
   claim @has_no_more_work(words, old self)
-  claim if (old effort).steps_left is none { succeeds and effort.steps_left is none }
+  claim effort.is_left_of(old effort), succeeds or effort.steps_left is not none
   claim if succeeds {
     if result is some(tie) {
       tie.rivalry == id and is_tie(words, @rivalries, tie)

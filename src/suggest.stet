@@ -1,21 +1,36 @@
 // Finds words that are safe to add to a sound code, by a first fit in dictionary order.
 
-import ./dictionary { Cursor }
+import ./dictionary { Cursor, precedes, precedes_in_turn }
 import ./effort { Effort, OutOfEffort, steps_per_lookup, steps_per_node, steps_per_word }
 import ./kraft
-import ./lookahead { Lookahead }
+import ./lookahead { Lookahead, allowed_if_within, looser_allows }
+import ./prefix { is_prefix_code, is_prefix_code_if_no_lookahead, prefix_code_needs_no_lookahead }
 import ./request { Request, SuggestError }
+import ./terms { begins_word, is_word }
 import ./trie { Trie, root }
 import ./verdict { Code, check, check_within }
 
 // The new words, and a code whose table is the old words and then those.
 pub data Suggestion<T: Key + Copy + Owned> { words: List<List<T>>, code: Code<T> }
 
+// Whether the grown code is the old one and then as many words as were asked for, all of one
+// length, and is within the limit.
+pub spec fn Suggestion.answers(self, code: Code<T>, request: Request<T>) -> Bool {
+  limit = request.lookahead_limit else code.lookahead
+  @code.words == code.words + @words
+    and @words.size == request.count
+    and (every word in @words { request.permits(word) and word.size == @words[0].size })
+    and limit.allows(@code.words)
+}
+
 pub fn grow<T: Key + Copy + Owned>(code: Code<T>, request: Request<T>) -> Suggestion<T>
     fails SuggestError<T> {
+  claim if succeeds { result.answers(code, request) }
+
   if request.alphabet_error(code.words) is some(error) { fail error }
   limit = request.lookahead_limit else code.lookahead
   if not code.lookahead.is_within(limit) { fail :limit_too_low(code.lookahead) }
+  proof allowed_if_within(code.words, code.lookahead, limit)
   if request.count == 0 { return Suggestion { words: [], code } }
 
   room = kraft.room_left(code.words, request.alphabet.size)
@@ -35,6 +50,9 @@ fn shortest_with_beginning<T: Key + Copy + Owned>(
   request: Request<T>,
   limit: Lookahead,
 ) -> Size? {
+  proved require request.alphabet.size > 0, request.count > 0
+  claim if result is some(length) { length >= request.beginning.size }
+
   Request { alphabet, count, longest, beginning, .. } = request
   if longest < beginning.size { return none }
   var endings = List<List<T>>()
@@ -56,11 +74,24 @@ fn search_lengths<T: Key + Copy + Owned>(
   limit: Lookahead,
   shortest: Size,
 ) -> List<List<T>> fails SuggestError<T> {
+  proved require request.has_good_alphabet(code.words), request.beginning.size <= shortest
+  proved require code.lookahead.is_within(limit)
+  claim if succeeds {
+    result.size == request.count and limit.allows(code.words + result)
+  }
+
+  claim if succeeds {
+    every word in result { request.permits(word) and word.size == result[0].size }
+  }
+
+  claim terminates
+
   var effort = Effort { steps_left: request.effort }
   for length in max(shortest, 1)..=request.longest {
     {
       // Lookahead is only spent where it buys shorter words.
       if first_fit(code, request, length, code.lookahead, edit effort) is some(words) {
+        proof looser_allows(code.words + words, code.lookahead, limit)
         return words
       }
 
@@ -84,10 +115,33 @@ fn first_fit<T: Key + Copy + Owned>(
   limit: Lookahead,
   edit effort: Effort,
 ) -> List<List<T>>? fails OutOfEffort {
+  proved require request.has_good_alphabet(code.words), code.lookahead.is_within(limit)
+  proved require max(request.beginning.size, 1) <= length <= request.longest
+  proved require effort.steps_left is not none
+  claim effort.steps_left is not none
+  claim if succeeds and result is some(words) {
+    words.size == request.count
+      and limit.allows(code.words + words)
+      and every word in words { request.permits(word) and word.size == length }
+  }
+
+  proof allowed_if_within(code.words, code.lookahead, limit)
+
   // This pays for the beginning, which the new words will share in the grown code.
   effort.spend(steps_per_node * length)
   var cursor = Cursor<T>.new(request.alphabet, request.beginning, length), kept = List<List<T>>()
   loop {
+    invariant cursor.alphabet == request.alphabet and cursor.beginning == request.beginning
+    invariant cursor.string.size == length and limit.allows(code.words + kept)
+    invariant every word in kept {
+      request.permits(word) and precedes(request.alphabet, word, cursor.string)
+    }
+
+    invariant effort.steps_left is not none
+    decreases effort.steps_left else 0
+
+    spec string = cursor.string
+    effort.spend(1)
     clash = clash_size(code.trie, cursor.string, limit, edit effort)
     if clash is none and is_safe(code, kept, cursor.string, limit, edit effort) {
       kept.push(cursor.string)
@@ -95,6 +149,11 @@ fn first_fit<T: Key + Copy + Owned>(
     }
 
     if not cursor.skip(clash else length) { return none }
+    prove every word in kept { precedes(request.alphabet, word, cursor.string) } by {
+      if word != string {
+        precedes_in_turn(request.alphabet, word, string, cursor.string)
+      }
+    }
   }
 }
 
@@ -107,9 +166,20 @@ fn clash_size<T: Key + Copy + Owned>(
   limit: Lookahead,
   edit effort: Effort,
 ) -> Size? fails OutOfEffort {
+  claim effort.is_left_of(old effort)
+  claim if succeeds and result is some(size) { size <= string.size }
+  claim if succeeds and result is none and limit == :bounded(0) {
+    every size in 1..string.size + 1 { not is_word(trie.words(), string[..size]) }
+  }
+
   :bounded(most) = limit else return none
   var node = root
   for at, symbol in string {
+    invariant trie.has_node(node) and trie.prefix(node) == string[..at]
+    invariant if most == 0 {
+      every size in 1..at + 1 { not is_word(trie.words(), string[..size]) }
+    }
+
     effort.spend(steps_per_lookup)
     node = trie.child(node, symbol) else return none
     end = at + 1 + most
@@ -132,12 +202,25 @@ fn is_safe<T: Key + Copy + Owned>(
   limit: Lookahead,
   edit effort: Effort,
 ) -> Bool fails OutOfEffort {
+  spec grown_words = code.words + kept + [word]
+
+  proved require word.size > 0, limit.allows(code.words + kept)
+  proved require every other in kept { other.size == word.size and other != word }
+  proved require if limit == :bounded(0) {
+    every size in 1..word.size + 1 { not is_word(code.words, word[..size]) }
+  }
+
+  claim effort.is_left_of(old effort)
+  claim if succeeds and result { limit.allows(grown_words) }
+
   // A prefix code needs no check. No word begins this one, and the kept words are as long as it.
   if limit == :bounded(0) {
     if code.trie.matching_size(word) == word.size { return false }
 
     // There may be millions of these to copy, and to check together at the end.
     effort.spend(5 * steps_per_word(word.size))
+    proof is_prefix_code_if_no_lookahead(code.words + kept)
+    proof prefix_code_needs_no_lookahead(grown_words)
     return true
   }
 
@@ -145,5 +228,7 @@ fn is_safe<T: Key + Copy + Owned>(
   var table = copy code.words
   table.extend(kept)
   table.push(word)
-  check_within(table, edit effort) is :sound(grown) and grown.lookahead.is_within(limit)
+  :sound(grown) = check_within(table, edit effort) else return false
+  proof allowed_if_within(grown.words, grown.lookahead, limit)
+  grown.lookahead.is_within(limit)
 }

@@ -138,3 +138,37 @@ pub spec fn is_enough_lookahead<T: Key + Copy + Owned>(words: [List<T>], symbols
     every b: Message { not are_rivals(words, a.words, b.words, symbols) }
   }
 }
+
+pub proof fn more_is_enough<T: Key + Copy + Owned>(words: [List<T>], symbols: Int, more: Int) {
+  require 0 <= symbols <= more, is_enough_lookahead(words, symbols)
+  claim is_enough_lookahead(words, more)
+
+  prove every a: Message {
+    every b: Message { not are_rivals(words, a.words, b.words, more) }
+  } by {
+    prove not are_rivals(words, a.words, b.words, symbols)
+  }
+}
+
+pub spec fn is_without_repeats<T: Key + Copy + Owned>(alphabet: [T]) -> Bool {
+  every i in 0..alphabet.size {
+    every j in 0..i { alphabet[i] != alphabet[j] }
+  }
+}
+
+// Whether the alphabet has all of these symbols.
+pub spec fn is_over<T: Key + Copy + Owned>(alphabet: [T], symbols: [T]) -> Bool {
+  every symbol in symbols { alphabet.has(symbol) }
+}
+
+// A message is spelled the same way after words are added to the table.
+pub proof fn spelling_after_growth<T: Key + Copy + Owned>(
+  words: [List<T>],
+  grown: [List<T>],
+  message: [Size],
+) {
+  require words.is_prefix_of(grown), is_message(words, message)
+  claim spelling(grown, message) == spelling(words, message)
+
+  if message.size > 0 { spelling_after_growth(words, grown, message[1..]) }
+}

@@ -47,7 +47,7 @@ pub fn check<T: Key + Copy + Owned>(words: [List<T>]) -> Verdict<T> {
 // Checks a table, unless that would take more steps than are left.
 internal fn check_within<T: Key + Copy + Owned>(words: [List<T>], edit effort: Effort) -> Verdict<T>
     fails OutOfEffort {
-  claim if (old effort).steps_left is none { succeeds }
+  claim effort.is_left_of(old effort), succeeds or effort.steps_left is not none
   claim if succeeds and result is :sound(code) { is_sound(words) and code.words == words }
   claim if succeeds and result is :ambiguous(found) {
     collide(words, found.first, found.second)

@@ -1,0 +1,63 @@
+// Prefix codes are exactly the sound codes that need no lookahead. Nothing here is compiled.
+
+import ./terms {
+  Message, are_rivals, collide, is_enough_lookahead, is_message, is_sound, no_empty_word, spelling,
+}
+
+// Whether no word is empty, or begins another.
+pub spec fn is_prefix_code<T: Key + Copy + Owned>(words: [List<T>]) -> Bool {
+  every i, word in words {
+    word.size > 0 and every j, other in words { i == j or not word.is_prefix_of(other) }
+  }
+}
+
+pub proof fn is_prefix_code_if_no_lookahead<T: Key + Copy + Owned>(words: [List<T>]) {
+  require words.size <= Size.largest(), is_sound(words), is_enough_lookahead(words, 0)
+  claim is_prefix_code(words)
+
+  prove every i, word in words { word.size > 0 } by { no_empty_word(words, Size(i)) }
+  prove every i, word in words {
+    every j, other in words { i == j or not word.is_prefix_of(other) }
+  } by {
+    prove not are_rivals(
+      words,
+      Message { words: [Size(i)] }.words,
+      Message { words: [Size(j)] }.words,
+      0,
+    )
+  }
+}
+
+pub proof fn prefix_code_needs_no_lookahead<T: Key + Copy + Owned>(words: [List<T>]) {
+  require is_prefix_code(words)
+  claim is_sound(words), is_enough_lookahead(words, 0)
+
+  prove every a: Message {
+    every b: Message { not are_rivals(words, a.words, b.words, 0) }
+  } by {
+    never_rivals(words, a.words, b.words)
+  }
+
+  prove every a: Message {
+    every b: Message { not collide(words, a.words, b.words) }
+  } by {
+    never_collide(words, a.words, b.words)
+  }
+}
+
+proof fn never_rivals<T: Key + Copy + Owned>(words: [List<T>], a: [Size], b: [Size]) {
+  require is_prefix_code(words)
+  claim not are_rivals(words, a, b, 0)
+
+  if not are_rivals(words, a, b, 0) { return }
+  prove words[a[0]].is_prefix_of(words[b[0]]) or words[b[0]].is_prefix_of(words[a[0]])
+}
+
+proof fn never_collide<T: Key + Copy + Owned>(words: [List<T>], a: [Size], b: [Size]) {
+  require is_prefix_code(words)
+  claim not collide(words, a, b)
+
+  if not collide(words, a, b) or a.size == 0 or b.size == 0 { return }
+  never_rivals(words, a, b)
+  never_collide(words, a[1..], b[1..])
+}
