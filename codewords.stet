@@ -60,6 +60,11 @@ pub fn room<T: Key + Copy + Owned>(words: [List<T>], alphabet_size: Int) -> Room
 pub fn suggest<T: Key + Copy + Owned>(code: Code<T>, request: Request<T>) -> Suggestion<T>
     fails SuggestError<T> {
   claim if succeeds { result.answers(code, request) }
+  claim if succeeds and request.count == 1 {
+    suggestions.has_no_word_below(code, request, result.words[0].size)
+  }
+
+  claim if fails error { suggestions.is_true_failure(code, request, error) }
 
   suggestions.grow(code, request)
 }

@@ -20,6 +20,7 @@ pub type Cursor<T: Key + Copy + Owned> {
 internal fn Cursor.new(alphabet: [T], beginning: [T], length: Size) -> Cursor<T> {
   proved require alphabet.size > 0, is_without_repeats(alphabet), beginning.size <= length
   claim result.alphabet == alphabet, result.beginning == beginning, result.string.size == length
+  claim every other: List<T> { result.is_ahead(other) == result.is_listed(other) }
 
   var string = copy beginning
   string.grow_to(length, alphabet[0])
@@ -33,25 +34,59 @@ internal fn Cursor.skip(edit self, size: Size) -> Bool {
   claim @alphabet == old @alphabet, @beginning == old @beginning, @string.size == old @string.size
   claim if result { precedes(@alphabet, old @string, @string) }
 
+  // It passes only the strings that share those symbols.
+  claim every other: List<T> {
+    if (old self).is_ahead(other) and other[..size] != (old @string)[..size] {
+      result and @is_ahead(other)
+    }
+  }
+
   start = @beginning.size
   if size <= start { return false }
   @choices.grow_to(size - start, 0)
   while @choices.pop() is some(choice) {
     invariant are_chosen(@alphabet, start, @choices, @string) and @string.size == old @string.size
     invariant every at in 0..start + @choices.size { @string[at] == (old @string)[at] }
+    invariant every at in start + @choices.size..size {
+      (old @string)[at] == @alphabet[@alphabet.size - 1]
+    }
 
     at = start + @choices.size
     if at < size and choice + 1 < @alphabet.size {
       @choices.push(choice + 1)
       @string[at] = @alphabet[choice + 1]
       prove precedes_at(@alphabet, old @string, @string, at)
+      prove every other: List<T> {
+        if (old self).is_ahead(other) and other[..size] != (old @string)[..size] {
+          @is_ahead(other)
+        }
+      } by {
+        none_between(@alphabet, old @string, other, @string, at, size)
+      }
+
       return true
     }
 
     @string[at] = @alphabet[0]
   }
 
+  prove every other: List<T> {
+    if (old self).is_ahead(other) { other[..size] == (old @string)[..size] }
+  } by {
+    none_after(@alphabet, old @string, other, start, size)
+  }
+
   false
+}
+
+// Whether this is one of the strings that it goes through.
+pub spec fn Cursor.is_listed(self, other: [T]) -> Bool {
+  other.size == @string.size and @beginning.is_prefix_of(other) and is_over(@alphabet, other)
+}
+
+// Whether this is its present string, or one that's yet to come.
+pub spec fn Cursor.is_ahead(self, other: [T]) -> Bool {
+  @is_listed(other) and not precedes(@alphabet, other, @string)
 }
 
 // A symbol's position in the alphabet.

@@ -2,38 +2,96 @@
 
 import ./dictionary { Cursor, precedes, precedes_in_turn }
 import ./effort { Effort, OutOfEffort, steps_per_lookup, steps_per_node, steps_per_word }
-import ./kraft
+import ./kraft { Room }
 import ./lookahead { Lookahead, allowed_if_within, looser_allows }
+import ./mcmillan { safe_word_fits }
 import ./prefix { is_prefix_code, is_prefix_code_if_no_lookahead, prefix_code_needs_no_lookahead }
 import ./request { Request, SuggestError }
-import ./terms { begins_word, is_word }
+import ./terms { Message, are_rivals, begins_word, is_enough_lookahead, is_word, no_empty_word }
 import ./trie { Trie, root }
 import ./verdict { Code, check, check_within }
+
+part proofs/suggest
 
 // The new words, and a code whose table is the old words and then those.
 pub data Suggestion<T: Key + Copy + Owned> { words: List<List<T>>, code: Code<T> }
 
-// Whether the grown code is the old one and then as many words as were asked for, all of one
-// length, and is within the limit.
+// Whether the request wasn't one to refuse, and the grown code is the old one and then as many
+// words as were asked for, all of one length, and is within the limit.
 pub spec fn Suggestion.answers(self, code: Code<T>, request: Request<T>) -> Bool {
   limit = request.lookahead_limit else code.lookahead
-  @code.words == code.words + @words
+  request.has_good_alphabet(code.words)
+    and limit.allows(code.words)
+    and @code.words == code.words + @words
     and @words.size == request.count
     and (every word in @words { request.permits(word) and word.size == @words[0].size })
     and limit.allows(@code.words)
 }
 
+// Whether adding just this word would meet a request, under this limit.
+spec fn would_do<T: Key + Copy + Owned>(
+  code: Code<T>,
+  request: Request<T>,
+  limit: Lookahead,
+  word: List<T>,
+) -> Bool {
+  request.permits(word) and limit.allows(code.words + [word])
+}
+
+// Whether the request is for several words, or else no word below this length would meet it.
+pub spec fn has_no_word_below<T: Key + Copy + Owned>(
+  code: Code<T>,
+  request: Request<T>,
+  length: Int,
+) -> Bool {
+  limit = request.lookahead_limit else code.lookahead
+  request.count != 1 or every word: List<T> {
+    if would_do(code, request, limit, word) { word.size >= length }
+  }
+}
+
+// Whether a failure is given for a reason, and neither of the first two should have come before it.
+pub spec fn is_true_failure<T: Key + Copy + Owned>(
+  code: Code<T>,
+  request: Request<T>,
+  error: SuggestError<T>,
+) -> Bool {
+  limit = request.lookahead_limit else code.lookahead
+  is_good = request.has_good_alphabet(code.words)
+  is_searched = is_good and limit.allows(code.words) and request.count > 0
+  match error {
+    :empty_alphabet | :repeated_symbol(_) | :missing_symbol(_) => not is_good
+    :limit_too_low(present) =>
+      is_good and not limit.allows(code.words) and present == code.lookahead
+    :table_full | :none_fits =>
+      is_searched and has_no_word_below(code, request, request.longest + 1)
+    :gave_up(length) => is_searched and has_no_word_below(code, request, length)
+  }
+}
+
 pub fn grow<T: Key + Copy + Owned>(code: Code<T>, request: Request<T>) -> Suggestion<T>
     fails SuggestError<T> {
   claim if succeeds { result.answers(code, request) }
+  claim if succeeds and request.count == 1 {
+    has_no_word_below(code, request, result.words[0].size)
+  }
+
+  claim if fails error { is_true_failure(code, request, error) }
 
   if request.alphabet_error(code.words) is some(error) { fail error }
   limit = request.lookahead_limit else code.lookahead
-  if not code.lookahead.is_within(limit) { fail :limit_too_low(code.lookahead) }
   proof allowed_if_within(code.words, code.lookahead, limit)
+  if not code.lookahead.is_within(limit) { fail :limit_too_low(code.lookahead) }
   if request.count == 0 { return Suggestion { words: [], code } }
 
   room = kraft.room_left(code.words, request.alphabet.size)
+  prove every word: List<T> {
+    if would_do(code, request, limit, word) { room.fits(1, word.size) and word.size > 0 }
+  } by {
+    safe_word_fits(code.words, request.alphabet, room, word)
+    no_empty_word(code.words + [word], code.words.size)
+  }
+
   if room.is_full() { fail :table_full }
   shortest = room.shortest_fit(request.count, request.longest) else fail :none_fits
   with_beginning = shortest_with_beginning(code, request, limit) else fail :none_fits
@@ -50,20 +108,40 @@ fn shortest_with_beginning<T: Key + Copy + Owned>(
   request: Request<T>,
   limit: Lookahead,
 ) -> Size? {
-  proved require request.alphabet.size > 0, request.count > 0
+  proved require request.has_good_alphabet(code.words), request.count > 0, limit.allows(code.words)
   claim if result is some(length) { length >= request.beginning.size }
+  claim if request.count == 1 {
+    every word: List<T> {
+      if would_do(code, request, limit, word) { result is some(length) and word.size >= length }
+    }
+  }
 
   Request { alphabet, count, longest, beginning, .. } = request
   if longest < beginning.size { return none }
   var endings = List<List<T>>()
   if limit == :bounded(0) {
-    for index in code.trie.overlapping_words(beginning) {
-      word = code.words[index]
-      endings.push(word[min(beginning.size, word.size)..])
+    proof is_prefix_code_if_no_lookahead(code.words)
+    prove every word: List<T> {
+      if would_do(code, request, limit, word) { is_prefix_code(code.words + [word]) }
+    } by {
+      is_prefix_code_if_no_lookahead(code.words + [word])
+    }
+
+    for at, word in code.words {
+      invariant endings.size <= at and are_endings(code.words[..at], beginning, endings)
+
+      if beginning.starts_with(word) { return none }
+      if word.strip_prefix(beginning) is some(ending) { endings.push(ending) }
     }
   }
 
   room = kraft.room_left(endings, alphabet.size)
+  prove every word: List<T> {
+    if would_do(code, request, limit, word) { room.fits(1, word.size - beginning.size) }
+  } by {
+    ending_fits(code.words, request, endings, room, word)
+  }
+
   beginning.size + try room.shortest_fit(count, longest - beginning.size)
 }
 
@@ -75,7 +153,9 @@ fn search_lengths<T: Key + Copy + Owned>(
   shortest: Size,
 ) -> List<List<T>> fails SuggestError<T> {
   proved require request.has_good_alphabet(code.words), request.beginning.size <= shortest
-  proved require code.lookahead.is_within(limit)
+  proved require code.lookahead.is_within(limit),
+    limit == (request.lookahead_limit else code.lookahead)
+  proved require request.count > 0, has_no_word_below(code, request, max(shortest, 1))
   claim if succeeds {
     result.size == request.count and limit.allows(code.words + result)
   }
@@ -84,10 +164,14 @@ fn search_lengths<T: Key + Copy + Owned>(
     every word in result { request.permits(word) and word.size == result[0].size }
   }
 
+  claim if succeeds { has_no_word_below(code, request, result[0].size) }
+  claim if fails error { is_true_failure(code, request, error) }
   claim terminates
 
   var effort = Effort { steps_left: request.effort }
-  for length in max(shortest, 1)..=request.longest {
+  for length in max(shortest, 1)..request.longest + 1 {
+    invariant has_no_word_below(code, request, length)
+
     {
       // Lookahead is only spent where it buys shorter words.
       if first_fit(code, request, length, code.lookahead, edit effort) is some(words) {
@@ -125,6 +209,12 @@ fn first_fit<T: Key + Copy + Owned>(
       and every word in words { request.permits(word) and word.size == length }
   }
 
+  claim if succeeds and result is none and request.count == 1 {
+    every word: List<T> {
+      if would_do(code, request, limit, word) { word.size != length }
+    }
+  }
+
   proof allowed_if_within(code.words, code.lookahead, limit)
 
   // This pays for the beginning, which the new words will share in the grown code.
@@ -135,6 +225,12 @@ fn first_fit<T: Key + Copy + Owned>(
     invariant cursor.string.size == length and limit.allows(code.words + kept)
     invariant every word in kept {
       request.permits(word) and precedes(request.alphabet, word, cursor.string)
+    }
+
+    invariant if request.count == 1 {
+      kept.size == 0 and every word: List<T> {
+        if would_do(code, request, limit, word) and word.size == length { cursor.is_ahead(word) }
+      }
     }
 
     invariant effort.steps_left is not none
@@ -166,8 +262,14 @@ fn clash_size<T: Key + Copy + Owned>(
   limit: Lookahead,
   edit effort: Effort,
 ) -> Size? fails OutOfEffort {
+  proved require trie.words().size < Size.largest()
   claim effort.is_left_of(old effort)
-  claim if succeeds and result is some(size) { size <= string.size }
+  claim if succeeds and result is some(size) {
+    size <= string.size and every word: List<T> {
+      if string[..size].is_prefix_of(word) { not limit.allows(trie.words() + [word]) }
+    }
+  }
+
   claim if succeeds and result is none and limit == :bounded(0) {
     every size in 1..string.size + 1 { not is_word(trie.words(), string[..size]) }
   }
@@ -186,7 +288,15 @@ fn clash_size<T: Key + Copy + Owned>(
     if trie.word_at(node) is not none and end <= string.size {
       matching = trie.matching_size(string[at + 1..end])
       effort.spend(steps_per_lookup * matching)
-      if matching == most { return end }
+      if matching == most {
+        prove every word: List<T> {
+          if string[..end].is_prefix_of(word) { not limit.allows(trie.words() + [word]) }
+        } by {
+          clash_is_unsafe(trie.words(), word, at + 1, most)
+        }
+
+        return end
+      }
     }
   }
 
@@ -211,10 +321,14 @@ fn is_safe<T: Key + Copy + Owned>(
   }
 
   claim effort.is_left_of(old effort)
-  claim if succeeds and result { limit.allows(grown_words) }
+  claim if succeeds { result == limit.allows(grown_words) }
 
   // A prefix code needs no check. No word begins this one, and the kept words are as long as it.
   if limit == :bounded(0) {
+    prove if limit.allows(grown_words) { is_prefix_code(grown_words) } by {
+      is_prefix_code_if_no_lookahead(grown_words)
+    }
+
     if code.trie.matching_size(word) == word.size { return false }
 
     // There may be millions of these to copy, and to check together at the end.

@@ -34,3 +34,64 @@ pub proof fn precedes_in_turn<T: Key + Copy + Owned>(alphabet: [T], a: [T], b: [
     }
   }
 }
+
+// If a string has the alphabet's last symbol from `start` to `size`, another that's the same up to
+// there can only differ in that part by coming before it.
+proof fn none_after<T: Key + Copy + Owned>(
+  alphabet: [T],
+  string: [T],
+  other: [T],
+  start: Int,
+  size: Int,
+) {
+  require is_without_repeats(alphabet), alphabet.size > 0, is_over(alphabet, other)
+  require 0 <= start <= size <= string.size,
+    other.size == string.size,
+    other[..start] == string[..start]
+  require every at in start..size { string[at] == alphabet[alphabet.size - 1] }
+  decreases size - start
+  claim precedes(alphabet, other, string) or other[..size] == string[..size]
+
+  if start == size { return }
+  if other[start] == string[start] {
+    none_after(alphabet, string, other, start + 1, size)
+  } else {
+    prove precedes_at(alphabet, other, string, start)
+  }
+}
+
+// Moving one symbol on, and starting the later ones again, passes no string that differs within
+// `size`, if those up to there were all the alphabet's last.
+proof fn none_between<T: Key + Copy + Owned>(
+  alphabet: [T],
+  string: [T],
+  other: [T],
+  next: [T],
+  moved: Int,
+  size: Int,
+) {
+  require is_without_repeats(alphabet),
+    alphabet.size > 0,
+    is_over(alphabet, other),
+    is_over(alphabet, string)
+  require moved < size <= string.size, precedes_at(alphabet, string, next, moved)
+  require place(alphabet, next[moved]) == place(alphabet, string[moved]) + 1
+  require every at in moved + 1..size { string[at] == alphabet[alphabet.size - 1] }
+  require every at in moved + 1..next.size { next[at] == alphabet[0] }
+  claim if precedes(alphabet, other, next) {
+    precedes(alphabet, other, string) or other[..size] == string[..size]
+  }
+
+  prove every at in 0..other.size {
+    if precedes_at(alphabet, other, next, at) {
+      precedes(alphabet, other, string) or other[..size] == string[..size]
+    }
+  } by {
+    prove at <= moved
+    if other[..moved + 1] == string[..moved + 1] {
+      none_after(alphabet, string, other, moved + 1, size)
+    } else {
+      prove precedes_at(alphabet, other, string, at)
+    }
+  }
+}

@@ -1,0 +1,59 @@
+// Why the strings and lengths that a search skips have no safe word.
+part of suggest
+
+// A word that begins with another, and then `most` symbols of a third, is their rival for too long.
+proof fn clash_is_unsafe<T: Key + Copy + Owned>(
+  words: [List<T>],
+  added: List<T>,
+  size: Size,
+  most: Size,
+) {
+  require words.size < Size.largest(), size + most <= added.size, is_word(words, added[..size])
+  require most == 0 or begins_word(words, added[size..size + most])
+  claim not is_enough_lookahead(words + [added], most)
+
+  first = Size(words.find_where(word => word == added[..size]) else never)
+  next = words.find_where(word => added[size..size + most].is_prefix_of(word))
+  rival = Message { words: if next is some(second) { [first, Size(second)] } else { [first] } }
+  alone = Message { words: [Size(words.size)] }
+  prove are_rivals(words + [added], rival.words, alone.words, most)
+}
+
+// Whether these are the endings that some of the words have after the beginning, each of them once.
+spec fn are_endings<T: Key + Copy + Owned>(
+  words: [List<T>],
+  beginning: [T],
+  endings: [List<T>],
+) -> Bool {
+  is_prefix_code(endings) and every ending in endings {
+    any word in words { word == beginning + ending }
+  }
+}
+
+// What a safe word has after the beginning fits in the room that the other endings leave.
+proof fn ending_fits<T: Key + Copy + Owned>(
+  words: [List<T>],
+  request: Request<T>,
+  endings: [List<T>],
+  room: Room,
+  added: List<T>,
+) {
+  require request.has_good_alphabet(words), request.permits(added)
+  require endings.size < Size.largest(), are_endings(words, request.beginning, endings)
+  require endings.size == 0 or is_prefix_code(words + [added])
+  require room.alphabet_size == request.alphabet.size, room.is_exact_for(endings)
+  claim room.fits(1, added.size - request.beginning.size)
+
+  ending = added[request.beginning.size..]
+  prove every other in endings {
+    not other.is_prefix_of(ending) and not ending.is_prefix_of(other)
+  }
+
+  if ending.size == 0 {
+    prove endings.size == 0
+    return
+  }
+
+  prefix_code_needs_no_lookahead(endings + [ending])
+  safe_word_fits(endings, request.alphabet, room, ending)
+}
