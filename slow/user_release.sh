@@ -26,17 +26,28 @@ fn is_sound<T: Key + Copy + Owned>(words: [List<T>]) -> Bool {
   codewords.check(words) is :sound(_)
 }
 
+// Returns the size of a new word, and whether an alphabet with a repeat is refused.
+fn grow<T: Key + Copy + Owned>(code: codewords.Code<T>, alphabet: [T]) -> Text {
+  request = codewords.Request<T> { alphabet, count: 1, longest: 8 }
+  size = codewords.suggest(code, request).words[0].size catch _ { 0 }
+  _ = codewords.suggest(code, codewords.Request<T> { ..request, alphabet: alphabet + alphabet }) catch error {
+    return "{size} {error is :repeated_symbol(_)}"
+  }
+
+  "{size} false"
+}
+
 fn show<T: Key + Copy + Owned>(a: T, b: T) {
   words: List<List<T>> = [[a], [a, b]]
   :sound(code) = codewords.check(words) else return
-  Console.print("{code.lookahead} {code.decode([a, a, b])} {codewords.room(words, 2)} {is_sound(words)}")
+  Console.print("{code.lookahead} {code.decode([a, a, b])} {codewords.room(words, 2)} {is_sound(words)} {grow(code, [a, b])}")
 }
 
 // With only one symbol, a sound code has only one word.
 fn show_tallies() {
   words: List<List<()>> = [[(), ()]]
   :sound(code) = codewords.check(words) else return
-  Console.print("{code.lookahead} {code.decode(words[0])} {codewords.room(words, 1)} {is_sound(words)}")
+  Console.print("{code.lookahead} {code.decode(words[0])} {codewords.room(words, 1)} {is_sound(words)} {grow(code, [()])}")
 }
 
 fn main() {
@@ -58,6 +69,6 @@ END
 
 stet release
 stet run src/main.stet > printed
-test "$(uniq printed)" = "1 symbol [0, 1] 1/4 true
-0 symbols [0] 0 true"
+test "$(uniq printed)" = "1 symbol [0, 1] 1/4 true 3 true
+0 symbols [0] 0 true 0 true"
 echo "user_release: passed"

@@ -160,6 +160,7 @@ pub fn Room.is_full(self) -> Bool {
 pub fn Room.is_overfull(self) -> Bool {
   claim result == (@numerator.value() < 0)
 
+  prove @numerator.magnitude.is_zero() == (@numerator.magnitude.value() == 0)
   @numerator.sign() < 0
 }
 

@@ -38,7 +38,7 @@ proof fn ending_fits<T: Key + Copy + Owned>(
   room: Room,
   added: List<T>,
 ) {
-  require request.has_good_alphabet(words), request.permits(added)
+  require request.has_good_alphabet(words), request.permits(added), added.size <= Size.max_items()
   require endings.size < Size.largest(), are_endings(words, request.beginning, endings)
   require endings.size == 0 or is_prefix_code(words + [added])
   require room.alphabet_size == request.alphabet.size, room.is_exact_for(endings)
@@ -51,6 +51,13 @@ proof fn ending_fits<T: Key + Copy + Owned>(
 
   if ending.size == 0 {
     prove endings.size == 0
+    prove every depth: Size {
+      if room.is_exact_at(endings, depth) { room.fits(1, 0) }
+    } by {
+      whole = room.alphabet_size.power(depth)
+      prove whole >= 1 and room.numerator.value() * whole == room.denominator.value() * whole
+    }
+
     return
   }
 
