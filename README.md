@@ -1,6 +1,6 @@
 # codewords
 
-A Stet package that decides whether a table of codewords can always be decoded in one way. If it can't, you get a shortest ambiguous string and two readings of it. If it can, you get a streaming decoder and the lookahead that it needs. It follows the words' leftover endings, by the Sardinas-Patterson method.
+A Stet package that decides whether a table of codewords can always be decoded in one way. If it can't, you get a shortest ambiguous string and two readings of it. If it can, you get a streaming decoder and the lookahead that it needs, and can ask for new words that are safe to add. It follows the words' leftover endings, by the Sardinas-Patterson method.
 
 Add it to your project with `stet add PATH/TO/THIS/FOLDER local/codewords`, and then:
 
@@ -23,6 +23,10 @@ fn main() {
 
       // The last 0 might have been the start of 01, so it's held until the end.
       for word in decoder.finish() { Console.print("word {word}") }  // word 0
+
+      request = codewords.Request { alphabet: ['0', '1'], count: 1, longest: 8 }
+      grown = codewords.suggest(code, request)
+      Console.print("safe to add: {grown.words}")  // safe to add: [['0', '1', '1']]
     }
   }
 }
@@ -36,6 +40,7 @@ A word is a `List<T>`, where T is any type that can be a Map's key and doesn't b
 |-|-|
 | `check(words)` | Returns `:sound(code)` or `:ambiguous(found)`. A table with a repeated or empty word is ambiguous. |
 | `room(words, alphabet_size)` | Returns the room that's left for more words. It fails if the table uses more symbols than that. |
+| `suggest(code, request)` | Returns new words that are safe to add, and the grown code. |
 | `encode(words, message)` | Returns the string that a sequence of words spells. |
 | `from_texts(texts)` | Makes a table whose symbols are characters. |
 | `code.lookahead` | Is `:bounded(symbols)` or `:unbounded`. |
@@ -58,10 +63,39 @@ This is the most symbols past the end of a word that the decoder may need before
 With no bound, a decoder's memory grows for as long as a stream stays in doubt. If you don't trust the sender, give up when `held_symbols()` passes a limit of your own.
 
 ## Room
-With an alphabet of k symbols, a word of n symbols takes 1/k^n of the room, and a sound code never takes more than all of it (the Kraft-McMillan inequality). A `Room` is what's left, as an exact `numerator` and `denominator`. If it `is_full()`, no word can be added. If it `is_overfull()`, no words of those lengths are sound. `max_new_words(length)` is an upper limit, since a word that fits the room can still clash with the others, so `check` the new table. If there's room, that number has about `length` digits, so limit a length that comes from outside.
+With an alphabet of k symbols, a word of n symbols takes 1/k^n of the room, and a sound code never takes more than all of it (the Kraft-McMillan inequality). A `Room` is what's left, as an exact `numerator` and `denominator`. If it `is_full()`, no word can be added. If it `is_overfull()`, no words of those lengths are sound. `max_new_words(length)` is an upper limit, since a word that fits the room can still clash with the others, so `check` the new table, or let `suggest` choose. If there's room, that number has about `length` digits, so limit a length that comes from outside.
+
+## New words
+`suggest(code, request)` returns the new `words` and the grown `code`, which is ready to decode. Its table is your words, with their numbers unchanged, and then the new ones.
+
+| In a `Request` | What it is |
+|-|-|
+| `alphabet` | All of the symbols that words may use, in your order of preference. |
+| `count`, `longest` | How many words you want, and the most symbols that one may have. |
+| `beginning` | Optional. Every new word starts with this, and may equal it. |
+| `lookahead_limit` | Optional. `:bounded(symbols)`, or `:unbounded` for no limit. If you leave it out, it's the code's present lookahead. |
+| `effort` | Optional. How many steps the search may take. It's `default_effort`, which is 500 million, unless you raise or lower it. |
+
+The new words all have one length, and lengths are tried from the shortest up. At each, the search goes through the strings in dictionary order by your alphabet, and keeps each that's safe with those kept so far and needs no more than the code's present lookahead. If that falls short and your limit is looser, it starts that length afresh under your limit. So 0, 01 gets 011, but with no limit it gets the shorter 11.
+
+For one word, no shorter one would do. For several, this is a first fit, and a cleverer choice might be shorter, or might fit where this finds too few.
+
+A failure is a `SuggestError`, and the first of these that applies is given. A request for zero words can only fail in the first two ways.
+
+| Failure | Why |
+|-|-|
+| `:empty_alphabet`, `:repeated_symbol(symbol)`, `:missing_symbol(symbol)` | The alphabet is empty, repeats a symbol, or lacks one that the table or the beginning uses. |
+| `:limit_too_low(lookahead)` | Your limit is below the code's present lookahead, which this holds. |
+| `:table_full` | The table has no room, for this alphabet. |
+| `:none_fits` | No length up to `longest` gives enough words. You never get a partial list. |
+| `:gave_up(length)` | The effort ran out at this length, and no shorter one gives enough. More effort may find words. |
+
+Effort is counted in steps and not time, so a request gets the same answer on any machine, and more effort never changes which words you get.
 
 ## Speed
 A table of 100,000 short words is checked in about a second, and typical codes decode at 9 to 40 million symbols a second (bench/main.stet). A check's time can grow with the square of each word's length, so one repetitive word of 20,000 symbols takes 6 seconds, a random one of 100,000 can take 9, and 1,000 repetitive words of 1,000 symbols take 12. If you don't trust a table, limit its size first. Each symbol costs the decoder a step for each rival reading, and there are never more of those than the longest word has symbols.
+
+`suggest` spends no effort on a full table, or on a length with too little room. With a limit of 0, a prefix code takes about twice as long to grow as the grown table takes to check: under a millisecond for 1,000 words over 256 symbols, and about a second after words of up to 5,000 symbols. The default effort is then enough for some 30 million symbols of new words, or a million words of 20. Other searches may have to check the table again for each string. With the default effort and a few hundred short words, the slowest requests that were found take under 4 seconds and 700 MB in an optimized build (bench/suggest.stet), or 6 seconds if the symbols are short texts. Time and memory can grow in proportion to the effort, and a step takes longer if the symbols are large.
 
 ## What's proved
 The terms that the claims use are in src/terms.stet, and the rules that take several calls are in proved.stet.
@@ -84,19 +118,26 @@ The terms that the claims use are in src/terms.stet, and the rules that take sev
 - If `room` returns a fraction, it's exact. Reducing it relies on a library's greatest common divisor, which is checked on every call to be a common factor.
 - `is_full` and `is_overfull` say whether that fraction is zero or negative, and `max_new_words` is the most words of a length that fit in it.
 
+**New words**
+- A grown code is sound and within your limit, and every old message decodes to the same word numbers. Its table is your words and then as many new ones as you asked for. Those have one length, up to your longest, and have your alphabet and beginning.
+- If you ask for one word, no shorter word would meet your request. If you're told that none fits or that the table is full, none up to your longest would, and if the search gives up, none below the length that it names would. That includes the lengths that it skips, since the Kraft-McMillan inequality is proved too.
+- A request is refused for its alphabet exactly if that's bad, and otherwise for its limit exactly if that's too low. Apart from those, a request for zero words succeeds.
+
 **Ending and panics**
-- `check`, `decode`, `push` and `finish` always end.
-- They don't panic, unless a count of symbols overflows. That takes a stream of 2^63 symbols, or two readings that stay rivals for 2^56.
+- `check`, `decode`, `push` and `finish` always end, and so does `suggest`'s search of the lengths that have room.
+- The first four don't panic, unless a count of symbols overflows. That takes a stream of 2^63 symbols, or two readings that stay rivals for 2^56.
 - No index, sum or conversion in the rest of the package's own code can fail either.
 
 ### Where the proofs stop
 - They assume that memory doesn't run out, and don't say how long a call takes. A symbol of a recursive type could be nested deeply enough to use up the stack.
 - They're made for one type of symbol at a time. Here that's the three in proved.stet, which hold numbers, texts, lists, optionals, cases and `()`, and the demo's and the benchmark's. The code only copies, compares and hashes symbols. If your program has any claim of its own, your first release repeats some of the proofs for your type, which can take a minute.
 - `encode` checks at run time that each word number is in the table, and panics if one isn't.
-- `stet add` doesn't read proofs, so it reports 2 calls of `panic`, 30 unproved guards and 5 loops that may not terminate. The two panics are the overflow and the divisor's check, and the claims rule out the rest. For the same reason, a program that says `must terminate` can't use the package, but your function that calls `check` can `claim terminates`. A program that says `must not panic` can't use it either, but one that says `must only panic explicitly` can.
+- `stet add` doesn't read proofs, so it reports 2 calls of `panic`, 40 unproved guards and 6 loops that may not terminate. The two panics are the overflow and the divisor's check, and the claims rule out the rest. For the same reason, a program that says `must terminate` can't use the package, but your function that calls `check` can `claim terminates`. A program that says `must not panic` can't use it either, but one that says `must only panic explicitly` can.
 
 ## What's only tested
-- The room is in lowest terms, and an alphabet is refused exactly if it's too small. That `room` and `max_new_words` end, and that the big numbers under them don't panic, is only tested too.
+- The room is in lowest terms, and an alphabet is refused exactly if it's too small. That `room`, `max_new_words` and `suggest`'s measuring of the room end, and that the big numbers under them don't panic, is only tested too.
+- That the new words are the first fit in your alphabet's order, and that lookahead is spent only where it buys shorter words. For several words, that the length is the first with enough, and that `:none_fits` is right.
+- That `suggest` gives up no sooner than it should, and that the effort doesn't change the words. Which fault of an alphabet is named, and that a full table gets `:table_full` and no other does.
 - Which of an ambiguity's readings comes `first`, what `from_texts` makes, and how results and errors are printed.
 
-In case a claim says the wrong thing, the verdict, the lookahead and the decoder are also compared with a model that keeps every reading. That covers all binary tables of up to three words of up to four symbols, small random tables, and tables of up to 400 words over as many as 256 symbols. test/plain_release.sh releases the example above in a new project, and slow/user_release.sh releases a program that has a claim and thirteen types of symbol.
+In case a claim says the wrong thing, the verdict, the lookahead and the decoder are also compared with a model that keeps every reading. That covers all binary tables of up to three words of up to four symbols, small random tables, and tables of up to 400 words over as many as 256 symbols. Suggestions are compared with a model that tries every string, for those binary tables and for small random requests. test/large_requests.sh runs the largest requests, test/plain_release.sh releases the example above in a new project, and slow/user_release.sh releases a program that has a claim and thirteen types of symbol.

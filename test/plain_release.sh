@@ -21,4 +21,5 @@ test "$(out/main)" = "lookahead: 1 symbol
 room: 1/4
 word 0
 word 1
-word 0"
+word 0
+safe to add: [['0', '1', '1']]"
