@@ -160,6 +160,7 @@ pub fn Room.is_full(self) -> Bool {
 pub fn Room.is_overfull(self) -> Bool {
   claim result == (@numerator.value() < 0)
 
+  // A user's program needs this step, if it proves the package again.
   prove @numerator.magnitude.is_zero() == (@numerator.magnitude.value() == 0)
   @numerator.sign() < 0
 }
@@ -195,7 +196,6 @@ internal fn Room.shortest_fit(self, count: Size, longest: Size) -> Size? {
   var offered = @numerator.magnitude
   for length in 0..longest + 1 {
     invariant offered.value() == @numerator.value() * @alphabet_size.power(length)
-    invariant every shorter in 0..length { not @fits(count, shorter) }
 
     if offered.compare(needed) >= 0 { return length }
 

@@ -7,8 +7,7 @@
 import ./limits { add_lengths }
 import ./search { Link, Move, Outcome, Rivalry, leaves }
 import ./terms {
-  Message, agree_for, are_rivals, begins_word, is_enough_lookahead, is_message, is_sound,
-  more_is_enough, spelling,
+  Message, agree_for, are_rivals, begins_word, is_enough_lookahead, is_message, is_sound, spelling,
 }
 import ./trie { Trie, overlap }
 
@@ -45,8 +44,6 @@ pub proof fn allowed_if_within<T: Key + Copy + Owned>(
 ) {
   require is_sound(words), lookahead.is_exact_for(words)
   claim lookahead.is_within(limit) == limit.allows(words)
-
-  if lookahead.is_within(limit) { looser_allows(words, lookahead, limit) }
 }
 
 pub proof fn looser_allows<T: Key + Copy + Owned>(
@@ -56,10 +53,6 @@ pub proof fn looser_allows<T: Key + Copy + Owned>(
 ) {
   require tighter.allows(words), tighter.is_within(limit)
   claim limit.allows(words)
-
-  if tighter is :bounded(symbols) and limit is :bounded(most) {
-    more_is_enough(words, symbols, most)
-  }
 }
 
 // Whether this is the least lookahead that's enough for these words, or none is enough.

@@ -187,8 +187,6 @@ proof fn covered_at_most<T: Key + Copy + Owned>(
   if depth == 0 or limit == 0 { return }
   covered_at_most(words, alphabet, list, stem, depth, limit - 1)
   covered_at_most(words, alphabet, list, stem + [alphabet[limit - 1]], depth - 1, alphabet.size)
-  prove alphabet.size * (depth - 1) * alphabet.size.power(depth - 2)
-    == (depth - 1) * alphabet.size.power(depth - 1)
 }
 
 // A message with a new string covers that string's parts too.
@@ -263,6 +261,8 @@ proof fn are_covered<T: Key + Copy + Owned>(
   earlier = list[..list.size - 1]
   are_covered(words, alphabet, earlier, depth)
   spelling_is_over(words, alphabet, last.words)
+
+  // This is where soundness is used: no earlier message spells the same string.
   prove every message in earlier {
     spelling(words, message.words) != spelling(words, last.words)
   } by {
@@ -272,7 +272,6 @@ proof fn are_covered<T: Key + Copy + Owned>(
   }
 
   covers_one_more(words, alphabet, earlier, last, [], depth, alphabet.size)
-  prove earlier + [last] == list
 }
 
 proof fn spelling_is_over<T: Key + Copy + Owned>(words: [List<T>], alphabet: [T], message: [Size]) {
@@ -303,10 +302,5 @@ proof fn binomial_terms(base: Int, count: Int) {
 
   if count == 0 { return }
   binomial_terms(base, count - 1)
-  before = 2 * base * base + 2 * (count - 1) * base + (count - 1) * (count - 2)
-  after = 2 * base * base + 2 * count * base + count * (count - 1)
   prove (count - 1) * (count - 2) >= 0
-  prove before * (base + 1) >= after * base
-  prove base.power(count - 1) >= 0
-  prove before * (base + 1) * base.power(count - 1) >= after * base * base.power(count - 1)
 }

@@ -33,24 +33,10 @@ pub proof fn prefix_code_needs_no_lookahead<T: Key + Copy + Owned>(words: [List<
   claim is_sound(words), is_enough_lookahead(words, 0)
 
   prove every a: Message {
-    every b: Message { not are_rivals(words, a.words, b.words, 0) }
-  } by {
-    never_rivals(words, a.words, b.words)
-  }
-
-  prove every a: Message {
     every b: Message { not collide(words, a.words, b.words) }
   } by {
     never_collide(words, a.words, b.words)
   }
-}
-
-proof fn never_rivals<T: Key + Copy + Owned>(words: [List<T>], a: [Size], b: [Size]) {
-  require is_prefix_code(words)
-  claim not are_rivals(words, a, b, 0)
-
-  if not are_rivals(words, a, b, 0) { return }
-  prove words[a[0]].is_prefix_of(words[b[0]]) or words[b[0]].is_prefix_of(words[a[0]])
 }
 
 proof fn never_collide<T: Key + Copy + Owned>(words: [List<T>], a: [Size], b: [Size]) {
@@ -58,6 +44,5 @@ proof fn never_collide<T: Key + Copy + Owned>(words: [List<T>], a: [Size], b: [S
   claim not collide(words, a, b)
 
   if not collide(words, a, b) or a.size == 0 or b.size == 0 { return }
-  never_rivals(words, a, b)
   never_collide(words, a[1..], b[1..])
 }

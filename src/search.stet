@@ -65,7 +65,6 @@ internal fn follow_leftovers<T: Key + Copy + Owned>(
   while search.queue.pop(is_shorter) is some(next) {
     invariant search.is_valid(words) and search.has_lost_nothing(words)
     invariant is_heap(search.queue.items(), is_shorter)
-    invariant effort.is_left_of(old effort)
     decreases (unseen_endings(words, search.ids), search.total_length(), search.queue.items().size)
 
     // A shorter way to this rivalry was found after it was queued.

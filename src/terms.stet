@@ -139,17 +139,6 @@ pub spec fn is_enough_lookahead<T: Key + Copy + Owned>(words: [List<T>], symbols
   }
 }
 
-pub proof fn more_is_enough<T: Key + Copy + Owned>(words: [List<T>], symbols: Int, more: Int) {
-  require 0 <= symbols <= more, is_enough_lookahead(words, symbols)
-  claim is_enough_lookahead(words, more)
-
-  prove every a: Message {
-    every b: Message { not are_rivals(words, a.words, b.words, more) }
-  } by {
-    prove not are_rivals(words, a.words, b.words, symbols)
-  }
-}
-
 pub spec fn is_without_repeats<T: Key + Copy + Owned>(alphabet: [T]) -> Bool {
   every i in 0..alphabet.size {
     every j in 0..i { alphabet[i] != alphabet[j] }

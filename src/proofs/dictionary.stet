@@ -25,14 +25,6 @@ spec fn precedes_at<T: Key + Copy + Owned>(alphabet: [T], a: [T], b: [T], at: In
 pub proof fn precedes_in_turn<T: Key + Copy + Owned>(alphabet: [T], a: [T], b: [T], c: [T]) {
   require precedes(alphabet, a, b), precedes(alphabet, b, c)
   claim precedes(alphabet, a, c)
-
-  prove every i in 0..a.size {
-    every j in 0..a.size {
-      if precedes_at(alphabet, a, b, i) and precedes_at(alphabet, b, c, j) {
-        precedes_at(alphabet, a, c, min(i, j))
-      }
-    }
-  }
 }
 
 // If a string has the alphabet's last symbol from `start` to `size`, another that's the same up to
@@ -53,11 +45,7 @@ proof fn none_after<T: Key + Copy + Owned>(
   claim precedes(alphabet, other, string) or other[..size] == string[..size]
 
   if start == size { return }
-  if other[start] == string[start] {
-    none_after(alphabet, string, other, start + 1, size)
-  } else {
-    prove precedes_at(alphabet, other, string, start)
-  }
+  if other[start] == string[start] { none_after(alphabet, string, other, start + 1, size) }
 }
 
 // Moving one symbol on, and starting the later ones again, passes no string that differs within

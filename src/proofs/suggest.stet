@@ -50,12 +50,8 @@ proof fn ending_fits<T: Key + Copy + Owned>(
   }
 
   if ending.size == 0 {
-    prove endings.size == 0
     prove every depth: Size {
       if room.is_exact_at(endings, depth) { room.fits(1, 0) }
-    } by {
-      whole = room.alphabet_size.power(depth)
-      prove whole >= 1 and room.numerator.value() * whole == room.denominator.value() * whole
     }
 
     return
