@@ -27,5 +27,5 @@
 - A request's failures come in this order: a bad alphabet, a limit below the present lookahead, a full table, no length that gives enough words. Zero words can only fail in the first two ways.
 - Of an alphabet's faults, being empty comes first, then its first repeat, then the first symbol that it lacks in the table, and then in the beginning.
 - A full table, and a length with too little room for my count, take no effort, so they're settled even with an effort of 0.
-- A prefix code with a limit of 0 is answered within seconds. With the default effort, any request of a few hundred short words returns within about ten.
+- A prefix code with a limit of 0 is answered within seconds, and the default effort only runs out if its table or the new words have millions of symbols. With the default effort, any request of a few hundred short words returns within about ten.
 - Effort is counted in steps and not in time, so a request gets the same answer on any machine.

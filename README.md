@@ -90,12 +90,12 @@ A failure is a `SuggestError`, and the first of these that applies is given. A r
 | `:none_fits` | No length up to `longest` gives enough words. You never get a partial list. |
 | `:gave_up(length)` | The effort ran out at this length, and no shorter one gives enough. More effort may find words. |
 
-Effort is counted in steps and not time, so a request gets the same answer on any machine, and more effort never changes which words you get.
+A failure prints as a sentence if its type of symbol can be printed. Effort is counted in steps and not time, so a request gets the same answer on any machine, and more effort never changes which words you get.
 
 ## Speed
 A table of 100,000 short words is checked in about a second, and typical codes decode at 9 to 40 million symbols a second (bench/main.stet). A check's time can grow with the square of each word's length, so one repetitive word of 20,000 symbols takes 6 seconds, a random one of 100,000 can take 9, and 1,000 repetitive words of 1,000 symbols take 12. If you don't trust a table, limit its size first. Each symbol costs the decoder a step for each rival reading, and there are never more of those than the longest word has symbols.
 
-`suggest` spends no effort on a full table, or on a length with too little room. With a limit of 0, a prefix code takes about twice as long to grow as the grown table takes to check: under a millisecond for 1,000 words over 256 symbols, and about a second after words of up to 5,000 symbols. The default effort is then enough for some 30 million symbols of new words, or a million words of 20. Other searches may have to check the table again for each string. With the default effort and a few hundred short words, the slowest requests that were found take under 4 seconds and 700 MB in an optimized build (bench/suggest.stet), or 6 seconds if the symbols are short texts. Time and memory can grow in proportion to the effort, and a step takes longer if the symbols are large.
+`suggest` spends no effort on a full table, or on a length with too little room. With a limit of 0, a prefix code takes about twice as long to grow as the grown table takes to check: under a millisecond for 1,000 words over 256 symbols, and about a second after words of up to 5,000 symbols. The default effort is then enough for 1,000 new words of 10,000 symbols, or a million of 20. Other searches may have to check the table again for each string. With the default effort and a few hundred short words, the slowest requests that were found take under 4 seconds and 700 MB in an optimized build, with bytes as symbols (bench/suggest.stet). With short texts, they take up to 6 seconds and more memory. Time and memory can grow in proportion to the effort, and a step takes longer if the symbols are large.
 
 ## What's proved
 The terms that the claims use are in src/terms.stet, and the rules that take several calls are in proved.stet.
