@@ -1,5 +1,7 @@
 // Returns the strings that a cursor stops at, if it always skips by the same size.
 fn strings(alphabet: Str, beginning: Str, length: Size, size: Size) -> Text {
+  require not alphabet.is_empty(), beginning.char_count() <= length
+
   symbols = alphabet.char_list()
   var cursor = Cursor<Char>.new(symbols, beginning.char_list(), length), found = List<Text>()
   loop {
