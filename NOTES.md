@@ -1,7 +1,7 @@
 # Notes
 
 ## Open questions about the spec
-- **Does "if I'm told that none fits, none does" cover a request for several words?** Taken to be about one word, like the sentence before it. For several, failure 4 means that the first fit fell short at every length, and a cleverer choice might not have.
+- **What should padding do when the fill can't be told from the message?** The ticket doesn't say, and it can happen in a sound code. With 0, 10, 11, blocks of 4 and the fill 1, word 0 alone and words 0, 2 would both be padded to 0111. Any answer for that string would break rules 1 and 5 for one of them. So decoding refuses a string with two readings, and encoding refuses each message that would be padded to one, while the message is still in hand. Other messages in that code work. The alternatives are to refuse such a code and fill outright, or to change the format so that it marks where the message ends.
 
 ## Rules that must always hold
 1. If my code is called sound, no message can be read in two ways.
@@ -13,8 +13,10 @@
 7. The room that I'm told of is exact, however long the words are.
 8. Checking and decoding always end, and no table or stream makes them panic, short of 2^56 symbols in one count.
 9. A grown code is sound and within my lookahead limit, and every old message decodes to the same word numbers.
-10. If I ask for one word, no shorter word would meet my request. If I'm told that none fits, none does.
+10. If I ask for one word, no shorter word would meet my request, and if I'm told that none fits, none does. If I ask for several, "none fits" means that the first fit fell short at every length.
 11. A search for new words gives up rather than hang. Giving up never passes for "none fits", and never changes which words I get.
+12. A padded string is a whole number of blocks: my message's plain string, and then less than one block of fill.
+13. With a block size of 1, I get the same strings and words as without padding.
 
 ## Other rules
 - The same table, in the same order, always gives the same ambiguous string, even if several are equally short.
@@ -29,3 +31,5 @@
 - A full table, and a length with too little room for my count, take no effort, so they're settled even with an effort of 0.
 - A prefix code with a limit of 0 is answered within seconds, and the default effort only runs out if its table or the new words have millions of symbols. With the default effort, any request of a few hundred short words returns within about ten.
 - Effort is counted in steps and not in time, so a request gets the same answer on any machine.
+- Padding's failures come in this order: a block size of 0, a string that isn't whole blocks, a string that isn't a message and less than a block of fill, a string that's so in two ways. The third has plain decoding's reason and position for the whole string, and the last has the first two positions where the message could end.
+- Padded decoding takes about as long as plain decoding, whatever the block size.
