@@ -9,6 +9,7 @@ import ./src/decoder
 import ./src/kraft
 import ./src/limits { too_many_symbols }
 import ./src/lookahead
+import ./src/padding as padded
 import ./src/request as requests
 import ./src/suggest as suggestions
 import ./src/terms { collide, is_sound, is_sound_below, spelling }
@@ -20,6 +21,8 @@ pub type Ambiguity<T: Key + Copy + Owned> = verdict.Ambiguity<T>
 pub type Lookahead = lookahead.Lookahead
 pub type Decoder<T: Key + Copy + Owned> = decoder.Decoder<T>
 pub type DecodeError = decoder.DecodeError
+pub type Padding<T: Key + Copy + Owned> = padded.Padding<T>
+pub type PaddingError = padded.PaddingError
 pub type Room = kraft.Room
 pub type AlphabetTooSmall = kraft.AlphabetTooSmall
 pub type Request<T: Key + Copy + Owned> = requests.Request<T>
@@ -75,6 +78,16 @@ pub fn encode<T: Key + Copy + Owned>(words: [List<T>], message: [Size]) -> List<
   claim result == spelling(words, message)
 
   verdict.encode(words, message)
+}
+
+// Returns the words of a whole padded string, without the fill. If it's whole blocks but isn't a
+// message and then less than a block of fill, it fails as it would in plain decoding.
+pub fn decode_padded<T: Key + Copy + Owned>(
+  code: Code<T>,
+  symbols: [T],
+  padding: Padding<T>,
+) -> List<Size> fails PaddingError | DecodeError {
+  padded.decode(code, symbols, padding)
 }
 
 // Makes a table whose symbols are the characters of these texts.

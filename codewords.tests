@@ -269,3 +269,54 @@ test message_of {
   :none_fits                  => "no length up to the longest gives enough words"
   :gave_up(40)                => "the search ran out of effort at length 40"
 }
+
+const jpeg: [Str] = [
+  "00", "010", "011", "100", "101", "110", "1110", "11110", "111110", "1111110", "11111110",
+  "111111110",
+]
+
+fn unpadded(texts: [Str], block_size: Size, fill: Char, string: Str) -> List<Size> {
+  decode_padded(code_of(texts), string.char_list(), Padding { block_size, fill })
+}
+
+test unpadded {
+  jpeg, 8, '1', "00010111"              => [0, 1]
+  jpeg, 8, '1', "00011111"              => [0, 2]
+  jpeg, 8, '1', ""                      => []
+  jpeg, 8, '1', "00010"                 => fails :partial_block(5)
+  jpeg, 8, '1', "x"                     => fails :partial_block(1)
+  jpeg, 8, '1', "00000001"              => fails :unexpected_end(8)
+  jpeg, 8, '1', "0001001111111111"      => fails :unexpected_end(16)
+  jpeg, 8, '1', "0011111111111111"      => fails :unexpected_symbol(10)
+  jpeg, 1, '1', "000111"                => fails :unexpected_end(6)
+  jpeg, 0, '1', "00"                    => fails :zero_block_size
+  jpeg, 0, '1', ""                      => fails :zero_block_size
+  ["0", "01", "11"], 4, 'x', "0x0x"     => fails :unexpected_symbol(1)
+  ["0", "01", "11"], 4, 'x', "1xxx"     => fails :unexpected_symbol(1)
+  ["0", "01", "11"], 4, 'x', "0111xxxx" => fails :unexpected_symbol(4)
+  [], 2, 'x', "xx"                      => fails :unexpected_symbol(0)
+}
+
+test "a padded string with two readings is refused, and the code's others aren't" {
+  expect unpadded(["0", "10", "11"], 4, '1', "0111") fails :ambiguous_fill(1, 3)
+  expect unpadded(["0", "10", "11"], 4, '1', "0011") fails :ambiguous_fill(2, 4)
+  expect unpadded(["0", "10", "11"], 4, '1', "0101") == [0, 1]
+  expect unpadded(["0", "1"], 4, '1', "0111") fails :ambiguous_fill(1, 2)
+
+  // No word is all fill here, but the fill turns one word into another.
+  expect unpadded(["0", "01"], 4, '1', "0111") fails :ambiguous_fill(1, 2)
+
+  // A whole block is never fill.
+  expect unpadded(["0", "10", "11"], 2, '1', "1011") == [1, 2]
+}
+
+fn refusal_of(block_size: Size, string: Str) -> Text {
+  "{unpadded(["0", "01"], block_size, '1', string)}" catch error { "{error}" }
+}
+
+test refusal_of {
+  0, "0"  => "the block size is 0"
+  2, "0"  => "a length of 1 isn't a whole number of blocks"
+  2, "11" => "no codeword fits the symbol at position 0"
+  2, "01" => "the fill can't be told from the message, which could end at position 1 or 2"
+}

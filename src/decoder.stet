@@ -130,6 +130,9 @@ pub fn Decoder.held_symbols(self) -> Size {
   @tree.held_symbols()
 }
 
+// Returns whether the symbols so far are a whole message.
+internal fn Decoder.can_finish(self) -> Bool { @tree.is_at_boundary() }
+
 // Ends the message, and returns all of its words that haven't been taken. The decoder is then ready
 // for another message. If no reading ends here, the call fails and changes nothing.
 pub fn Decoder.finish(edit self) -> List<Size> fails DecodeError {
