@@ -80,6 +80,18 @@ pub fn encode<T: Key + Copy + Owned>(words: [List<T>], message: [Size]) -> List<
   verdict.encode(words, message)
 }
 
+// Returns a message's string, and then the fewest fill symbols that make whole blocks. It fails if
+// another message would be padded to the same string.
+pub fn encode_padded<T: Key + Copy + Owned>(
+  code: Code<T>,
+  message: [Size],
+  padding: Padding<T>,
+) -> List<T> fails PaddingError {
+  require message.all(word => word < code.words.size)
+
+  padded.encode(code, message, padding)
+}
+
 // Returns the words of a whole padded string, without the fill. If it's whole blocks but isn't a
 // message and then less than a block of fill, it fails as it would in plain decoding.
 pub fn decode_padded<T: Key + Copy + Owned>(

@@ -310,6 +310,41 @@ test "a padded string with two readings is refused, and the code's others aren't
   expect unpadded(["0", "10", "11"], 2, '1', "1011") == [1, 2]
 }
 
+// Returns a message's padded string, which has to decode to it.
+fn filled(texts: [Str], block_size: Size, fill: Char, message: [Size]) -> Text {
+  symbols = encode_padded(code_of(texts), message, Padding { block_size, fill })
+  string = symbols.map(symbol => "{symbol}").join("")
+  expect unpadded(texts, block_size, fill, string) == message
+  string
+}
+
+test filled {
+  jpeg, 8, '1', [0, 1]                 => "00010111"
+  jpeg, 8, '1', [0, 2]                 => "00011111"
+  jpeg, 8, '1', [11]                   => "1111111101111111"
+  jpeg, 8, '1', [0, 1, 2]              => "00010011"
+  jpeg, 8, '1', []                     => ""
+  jpeg, Size.largest(), '1', []        => ""
+  jpeg, 1, '1', [0, 2]                 => "00011"
+  jpeg, 0, '1', [0, 2]                 => fails :zero_block_size
+  jpeg, 0, '1', []                     => fails :zero_block_size
+  ["0", "01", "11"], 4, 'x', [0, 2]    => "011x"
+  ["0", "01", "11"], 4, 'x', [1, 2]    => "0111"
+  ["0", "01", "11"], 4, 'x', [0, 2, 2] => "01111xxx"
+  ["0", "010"], 3, '1', [0, 0]         => "001"
+  ["0", "010"], 3, '1', [1, 0]         => "010011"
+  [], 8, '1', []                       => ""
+}
+
+test "messages that would share a padded string are refused, and the code's others aren't" {
+  expect filled(["0", "10", "11"], 4, '1', [0]) fails :ambiguous_fill(1, 3)
+  expect filled(["0", "10", "11"], 4, '1', [0, 2]) fails :ambiguous_fill(1, 3)
+  expect filled(["0", "10", "11"], 4, '1', [0, 1]) == "0101"
+
+  // This one needs no fill, but its last word looks like the fill of [0, 0].
+  expect filled(["0", "10", "11"], 4, '1', [0, 0, 2]) fails :ambiguous_fill(2, 4)
+}
+
 fn refusal_of(block_size: Size, string: Str) -> Text {
   "{unpadded(["0", "01"], block_size, '1', string)}" catch error { "{error}" }
 }

@@ -24,6 +24,19 @@ PaddingError is Shown {
   }
 }
 
+pub fn encode<T: Key + Copy + Owned>(code: Code<T>, message: [Size], padding: Padding<T>) -> List<T>
+    fails PaddingError {
+  require message.all(word => word < code.words.size)
+
+  if padding.block_size == 0 { fail :zero_block_size }
+  var symbols = verdict.encode(code.words, message)
+  symbols.grow_to(symbols.size.round_up(padding.block_size), padding.fill)
+
+  // A message that couldn't be read back is refused now, before it's stored and lost.
+  _ = decode(code, symbols, padding) catch DecodeError(_) { never }
+  symbols
+}
+
 pub fn decode<T: Key + Copy + Owned>(code: Code<T>, symbols: [T], padding: Padding<T>) -> List<Size>
     fails PaddingError | DecodeError {
   if padding.block_size == 0 { fail :zero_block_size }
