@@ -55,16 +55,10 @@ test "every small sound code decodes every stream of up to 8 symbols as the mode
   }
 }
 
-fn random_code(edit rng: random.Rng) -> Code<Symbol> {
-  loop {
-    if codewords.check(tables.random_table(edit rng)) is :sound(code) { return code }
-  }
-}
-
 test "a decoder follows the model through bad symbols, early ends and many messages" (seed: u64) {
   var rng = random.new(seed)
   for _ in 0..5 {
-    code = random_code(edit rng)
+    code = tables.random_code(edit rng)
     var pair = Pair { decoder: code.decoder() }
     for _ in 0..200 {
       if rng.below(30) == 0 { pair.finish() }
@@ -110,7 +104,7 @@ fn try_random_message(edit rng: random.Rng, code: Code<Symbol>) {
 test "a message decodes to its own words, each within the reported lookahead" (seed: u64) {
   var rng = random.new(seed)
   for _ in 0..10 {
-    code = random_code(edit rng)
+    code = tables.random_code(edit rng)
     try_random_message(edit rng, code)
   }
 }
@@ -125,7 +119,7 @@ test "a large code's messages decode within its lookahead too" (seed: u64, famil
 
 test "decoders of one code don't disturb each other" (seed: u64) {
   var rng = random.new(seed)
-  code = random_code(edit rng)
+  code = tables.random_code(edit rng)
   var pairs = List.filled_by(3, _ => Pair { decoder: code.decoder() })
   for _ in 0..200 { _ = pairs[rng.below(3)].push(code.words, rng.below(3)) }
 }

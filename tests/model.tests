@@ -143,3 +143,28 @@ pub fn new_words(
 
   none
 }
+
+// Returns a message's string, with fill added until it's whole blocks.
+pub fn padded(words: [Word], message: [Size], block_size: Int, fill: Symbol) -> Word {
+  var string = message.flat_map(word => words[word])
+  while string.size % block_size != 0 { string.push(fill) }
+  string
+}
+
+// Returns each message that's padded to this string, from the shortest up.
+pub fn messages_padded_to(
+  words: [Word],
+  string: [Symbol],
+  block_size: Int,
+  fill: Symbol,
+) -> List<List<Size>> {
+  var readings: List<Reading> = [Reading {}], messages: List<List<Size>> = [[]]
+  for symbol in string {
+    readings = advance(words, readings, symbol)
+    for reading in readings {
+      if reading.unread.is_empty() { messages.push(reading.words) }
+    }
+  }
+
+  messages.filter(message => padded(words, message, block_size, fill) == string)
+}

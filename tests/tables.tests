@@ -1,7 +1,7 @@
 // The tables on which the package is compared with the model.
-import codewords
+import codewords { Code }
 import random
-import ./model { Word }
+import ./model { Symbol, Word }
 
 // Returns every table of one to three binary words of up to four symbols, in one order each. A word
 // may be repeated.
@@ -43,6 +43,12 @@ pub fn random_table(edit rng: random.Rng) -> List<Word> {
 
   rng.shuffle(edit words)
   words
+}
+
+pub fn random_code(edit rng: random.Rng) -> Code<Symbol> {
+  loop {
+    if codewords.check(random_table(edit rng)) is :sound(code) { return code }
+  }
 }
 
 // A large table of random words is nearly always ambiguous at once, or else a prefix code. So each

@@ -1,0 +1,62 @@
+import codewords { Code, DecodeError, Padding, decode_padded, encode_padded }
+import random
+import ./model { Symbol }
+import ./tables
+
+// Decodes a string, and encodes each message that would be padded to it.
+fn compare_with_model(code: Code<Symbol>, string: [Symbol], padding: Padding<Symbol>) {
+  if string.size % padding.block_size != 0 {
+    expect decode_padded(code, string, padding) fails :partial_block(length)
+      and length == string.size
+    return
+  }
+
+  messages = model.messages_padded_to(code.words, string, padding.block_size, padding.fill)
+  match messages {
+    [] => {
+      expect code.decode(string) fails plain
+        and decode_padded(code, string, padding) fails DecodeError(error)
+        and error == plain
+    }
+    [message] => {
+      expect decode_padded(code, string, padding) == message
+      expect encode_padded(code, message, padding) == string
+    }
+    else => {
+      ends = messages[..2].map(message => message.sum(word => code.words[word].size))
+      expect decode_padded(code, string, padding) fails :ambiguous_fill(first, second)
+        and ends == [first, second]
+      for message in messages {
+        expect encode_padded(code, message, padding) fails :ambiguous_fill(one, other)
+          and ends == [one, other]
+      }
+    }
+  }
+}
+
+test "every small sound code pads and unpads as the model does, up to 6 symbols" {
+  set_time_limit(120s)
+  padding = Padding<Symbol> { block_size: each(1, 2, 3, 6), fill: each(0, 1) }
+  strings = [0, 1, 2, 3, 4, 6].flat_map(length => model.strings([0, 1], length))
+  for words in tables.small_tables() {
+    :sound(code) = codewords.check(words) else continue
+    for string in strings { compare_with_model(code, string, padding) }
+  }
+}
+
+test "padded messages follow the model, whole or damaged" (seed: u64) {
+  var rng = random.new(seed)
+  for _ in 0..10 {
+    code = tables.random_code(edit rng)
+
+    // Most tables lack the symbol 2.
+    padding = Padding { block_size: 1 + rng.below(24), fill: rng.below(3) }
+    message = List.filled_by(rng.below(12), _ => Size(rng.below(code.words.size)))
+    var string = model.padded(code.words, message, padding.block_size, padding.fill)
+    compare_with_model(code, string, padding)
+    compare_with_model(code, string + List.filled(padding.block_size, padding.fill), padding)
+    if string.is_empty() { continue }
+    string[rng.below(string.size)] = rng.below(3)
+    compare_with_model(code, string, padding)
+  }
+}
