@@ -1,0 +1,16 @@
+#!/bin/sh
+# Pads and unpads long messages and large blocks in a built program. Together they take about 6
+# seconds, and would take hours if each place where the fill could begin were decoded afresh.
+set -eu
+folder=$(mktemp -d)
+trap 'rm -rf "$folder"' EXIT
+stet build bench/padding.stet -o "$folder/padding"
+timeout 120 "$folder/padding" > "$folder/answers"
+diff - "$folder/answers" <<'END'
+a million words: 3014656 symbols, decodes true
+ten million words: 30015488 symbols, decodes true
+a block that's nearly all fill: 100000000 symbols, decodes true
+fill that begins a long word: 1000000 symbols, decodes true
+a run that's all held: 4063232 symbols, decodes true
+fill that's a word: the fill can't be told from the message, which could end at position 1 or 2
+END
