@@ -88,6 +88,8 @@ pub fn encode_padded<T: Key + Copy + Owned>(
   padding: Padding<T>,
 ) -> List<T> fails PaddingError {
   require message.all(word => word < code.words.size)
+  claim if succeeds { padding.pads_only(code.words, message, result) }
+  claim if fails error { padding.is_encoding_failure(code.words, message, error) }
 
   padded.encode(code, message, padding)
 }
@@ -99,6 +101,10 @@ pub fn decode_padded<T: Key + Copy + Owned>(
   symbols: [T],
   padding: Padding<T>,
 ) -> List<Size> fails PaddingError | DecodeError {
+  claim if succeeds { padding.pads_only(code.words, result, symbols) }
+  claim if fails PaddingError(error) { padding.is_decoding_failure(code.words, symbols, error) }
+  claim if fails DecodeError(error) { error.is_true_of(code.words, symbols) }
+
   padded.decode(code, symbols, padding)
 }
 

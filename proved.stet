@@ -4,7 +4,7 @@
 // rejected for each guard in generic code that takes a claim to prove.
 must only panic explicitly
 
-import ./codewords { Code, Request, encode }
+import ./codewords { Code, Padding, Request, decode_padded, encode, encode_padded }
 import ./src/terms {
   Message, are_rivals, could_be, is_enough_lookahead, is_settled, no_empty_word, only_reading,
   spelling, spelling_after_growth, spelling_after_push, spelling_splits,
@@ -64,6 +64,35 @@ pub fn growing_keeps_messages<T: Key + Copy + Owned>(
   decoded == message
 }
 
+// A message that was padded decodes to exactly the words that spelled it.
+pub fn unpadding_undoes_padding<T: Key + Copy + Owned>(
+  code: Code<T>,
+  message: [Size],
+  padding: Padding<T>,
+) -> Bool {
+  require message.all(word => word < code.words.size)
+  claim succeeds and result
+
+  symbols = encode_padded(code, message, padding) catch _ { return true }
+  decoded = decode_padded(code, symbols, padding)
+  decoded == message
+}
+
+// With blocks of 1, no message is refused, and the strings and words are those without padding.
+pub fn blocks_of_one_add_nothing<T: Key + Copy + Owned>(
+  code: Code<T>,
+  message: [Size],
+  fill: T,
+) -> Bool {
+  require message.all(word => word < code.words.size)
+  claim succeeds and result
+
+  padding = Padding<T> { block_size: 1, fill }
+  symbols = encode_padded(code, message, padding)
+  decoded = decode_padded(code, symbols, padding)
+  symbols == encode(code.words, message) and decoded == message
+}
+
 // Once the input has a message's next word and enough symbols after it, that word is settled too.
 proof fn settles_in_time<T: Key + Copy + Owned>(
   words: [List<T>],
@@ -102,6 +131,7 @@ pub type Mixed = plain | number(u8) | text(Text) | parts((Int, Text?), List<u8>)
 fn round_trip<T: Key + Copy + Owned>(
   words: [List<T>],
   request: Request<T>,
+  padding: Padding<T>,
   message: [Size],
 ) -> Bool {
   :sound(code) = codewords.check(words) else return true
@@ -109,20 +139,33 @@ fn round_trip<T: Key + Copy + Owned>(
   decoding_undoes_encoding(code, message)
     and streaming_undoes_encoding(code, message)
     and growing_keeps_messages(code, request, message)
+    and unpadding_undoes_padding(code, message, padding)
+    and blocks_of_one_add_nothing(code, message, padding.fill)
 }
 
 pub fn with_pairs(
   words: [List<(Int, Text?)>],
   request: Request<(Int, Text?)>,
+  padding: Padding<(Int, Text?)>,
   message: [Size],
 ) -> Bool {
-  round_trip(words, request, message)
+  round_trip(words, request, padding, message)
 }
 
-pub fn with_mixed(words: [List<Mixed>], request: Request<Mixed>, message: [Size]) -> Bool {
-  round_trip(words, request, message)
+pub fn with_mixed(
+  words: [List<Mixed>],
+  request: Request<Mixed>,
+  padding: Padding<Mixed>,
+  message: [Size],
+) -> Bool {
+  round_trip(words, request, padding, message)
 }
 
-pub fn with_tallies(words: [List<()>], request: Request<()>, message: [Size]) -> Bool {
-  round_trip(words, request, message)
+pub fn with_tallies(
+  words: [List<()>],
+  request: Request<()>,
+  padding: Padding<()>,
+  message: [Size],
+) -> Bool {
+  round_trip(words, request, padding, message)
 }

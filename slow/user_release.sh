@@ -37,17 +37,23 @@ fn grow<T: Key + Copy + Owned>(code: codewords.Code<T>, alphabet: [T]) -> Text {
   "{size} false"
 }
 
+// Returns a message after it has been padded and decoded again.
+fn round_trip<T: Key + Copy + Owned>(code: codewords.Code<T>, fill: T) -> List<Size> {
+  padding = codewords.Padding<T> { block_size: 2, fill }
+  codewords.decode_padded(code, codewords.encode_padded(code, [0, 0], padding), padding)
+}
+
 fn show<T: Key + Copy + Owned>(a: T, b: T) {
   words: List<List<T>> = [[a], [a, b]]
   :sound(code) = codewords.check(words) else return
-  Console.print("{code.lookahead} {code.decode([a, a, b])} {codewords.room(words, 2)} {is_sound(words)} {grow(code, [a, b])}")
+  Console.print("{code.lookahead} {code.decode([a, a, b])} {codewords.room(words, 2)} {is_sound(words)} {grow(code, [a, b])} {round_trip(code, b)}")
 }
 
 // With only one symbol, a sound code has only one word.
 fn show_tallies() {
   words: List<List<()>> = [[(), ()]]
   :sound(code) = codewords.check(words) else return
-  Console.print("{code.lookahead} {code.decode(words[0])} {codewords.room(words, 1)} {is_sound(words)} {grow(code, [()])}")
+  Console.print("{code.lookahead} {code.decode(words[0])} {codewords.room(words, 1)} {is_sound(words)} {grow(code, [()])} {round_trip(code, ())}")
 }
 
 fn main() {
@@ -69,6 +75,6 @@ END
 
 stet release
 stet run src/main.stet > printed
-test "$(uniq printed)" = "1 symbol [0, 1] 1/4 true 3 true
-0 symbols [0] 0 true 0 true"
+test "$(uniq printed)" = "1 symbol [0, 1] 1/4 true 3 true [0, 0]
+0 symbols [0] 0 true 0 true [0, 0]"
 echo "user_release: passed"

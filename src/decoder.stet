@@ -3,7 +3,7 @@
 import ./limits { too_many_symbols }
 import ./terms {
   Message, begins_message, begins_word, could_be, is_message, is_partial_word, is_settled, is_sound,
-  is_word, no_empty_word, only_reading, spelling, spelling_after_push, spells,
+  is_spelled, is_word, no_empty_word, only_reading, spelling, spelling_after_push, spells,
 }
 import ./tree { Position, Stream, Tree, reading_is_true }
 import ./trie { Trie, root }
@@ -21,6 +21,20 @@ DecodeError is Shown {
       :unexpected_symbol(position) => "no codeword fits the symbol at position {position}"
       :unexpected_end(position) => "the stream ends inside a codeword, at position {position}"
     }
+  }
+}
+
+// Whether the error is for the first symbol that no message has there, or else for the end.
+pub spec fn DecodeError.is_true_of<T: Key + Copy + Owned>(
+  self,
+  words: [List<T>],
+  symbols: [T],
+) -> Bool {
+  match self {
+    :unexpected_symbol(at) => 0 <= at < symbols.size
+      and begins_message(words, symbols[..at])
+      and not begins_message(words, symbols[..at + 1])
+    :unexpected_end(at) => at == symbols.size and begins_message(words, symbols)
   }
 }
 
@@ -131,7 +145,12 @@ pub fn Decoder.held_symbols(self) -> Size {
 }
 
 // Returns whether the symbols so far are a whole message.
-internal fn Decoder.can_finish(self) -> Bool { @tree.is_at_boundary() }
+internal fn Decoder.can_finish(self) -> Bool {
+  claim result == is_spelled(@words(), @input())
+
+  proof ends_exactly(@tree)
+  @tree.is_at_boundary()
+}
 
 // Ends the message, and returns all of its words that haven't been taken. The decoder is then ready
 // for another message. If no reading ends here, the call fails and changes nothing.

@@ -4,7 +4,11 @@
 // same string. Such a string is refused, since any answer would be wrong for one of them.
 
 import ./decoder { DecodeError, Decoder }
+import ./limits { too_many_symbols }
+import ./terms { Message, begins_message, is_message, is_spelled, spelling, spells }
 import ./verdict { Code }
+
+part proofs/padding
 
 // `block_size` counts symbols. The table may or may not use `fill`.
 pub data Padding<T: Key + Copy + Owned> { block_size: Size, fill: T }
@@ -27,10 +31,13 @@ PaddingError is Shown {
 pub fn encode<T: Key + Copy + Owned>(code: Code<T>, message: [Size], padding: Padding<T>) -> List<T>
     fails PaddingError {
   require message.all(word => word < code.words.size)
+  claim if succeeds { padding.pads_only(code.words, message, result) }
+  claim if fails error { padding.is_encoding_failure(code.words, message, error) }
 
   if padding.block_size == 0 { fail :zero_block_size }
   var symbols = verdict.encode(code.words, message)
   symbols.grow_to(symbols.size.round_up(padding.block_size), padding.fill)
+  prove symbols == padding.added_to(spelling(code.words, message))
 
   // A message that couldn't be read back is refused now, before it's stored and lost.
   _ = decode(code, symbols, padding) catch DecodeError(_) { never }
@@ -39,14 +46,32 @@ pub fn encode<T: Key + Copy + Owned>(code: Code<T>, message: [Size], padding: Pa
 
 pub fn decode<T: Key + Copy + Owned>(code: Code<T>, symbols: [T], padding: Padding<T>) -> List<Size>
     fails PaddingError | DecodeError {
+  claim if succeeds { padding.pads_only(code.words, result, symbols) }
+  claim if fails PaddingError(error) { padding.is_decoding_failure(code.words, symbols, error) }
+  claim if fails DecodeError(error) {
+    padding.is_whole_blocks(symbols)
+      and error.is_true_of(code.words, symbols)
+      and every other: Message { not padding.pads(code.words, other.words, symbols) }
+  }
+
+  claim terminates
+  claim never panics except [too_many_symbols]
+
   if padding.block_size == 0 { fail :zero_block_size }
   if symbols.size % padding.block_size != 0 { fail :partial_block(symbols.size) }
 
   // If the message can't end anywhere in the fill, this reads the whole string and so fails just as
   // plain decoding does.
   var stream = code.decoder()
-  stream.push_all(symbols[..padding.earliest_end(symbols)])
+  earliest = padding.earliest_end(symbols)
+  stream.push_all(symbols[..earliest])
   while stream.position < symbols.size and not stream.can_finish() {
+    invariant stream.words() == code.words and stream.taken.size == 0
+    invariant earliest <= stream.position <= symbols.size
+      and stream.input() == symbols[..stream.position]
+    invariant every end in earliest..stream.position { not is_spelled(code.words, symbols[..end]) }
+    decreases symbols.size - stream.position
+
     stream.push(symbols[stream.position])
   }
 
@@ -56,6 +81,9 @@ pub fn decode<T: Key + Copy + Owned>(code: Code<T>, symbols: [T], padding: Paddi
 
 // Returns the first position that has only fill after it, and less than a block of that.
 fn Padding.earliest_end(self, symbols: [T]) -> Size {
+  require @block_size > 0
+  claim @is_fill_from(symbols, result), not @is_fill_from(symbols, result - 1)
+
   var end = symbols.size
   while end > 0 and symbols[end - 1] == @fill and symbols.size - end + 1 < @block_size { end -= 1 }
   end
@@ -63,8 +91,28 @@ fn Padding.earliest_end(self, symbols: [T]) -> Size {
 
 // Returns the next position where a message could end, after the symbols that have been read.
 fn next_end<T: Key + Copy + Owned>(stream: Decoder<T>, symbols: [T]) -> Int? {
+  proved require stream.input().is_prefix_of(symbols)
+  claim if result is some(end) {
+    stream.position < end <= symbols.size and is_spelled(stream.words(), symbols[..end])
+  }
+
+  claim if result is none {
+    every end in stream.position + 1..symbols.size + 1 {
+      not is_spelled(stream.words(), symbols[..end])
+    }
+  }
+
   var ahead = copy stream
   while ahead.position < symbols.size {
+    invariant ahead.words() == stream.words()
+    invariant stream.position <= ahead.position <= symbols.size
+      and ahead.input() == symbols[..ahead.position]
+    invariant every end in stream.position + 1..ahead.position + 1 {
+      not is_spelled(stream.words(), symbols[..end])
+    }
+
+    decreases symbols.size - ahead.position
+
     ahead.push(symbols[ahead.position]) catch _ { return none }
     if ahead.can_finish() { return ahead.position }
   }

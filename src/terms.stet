@@ -20,6 +20,11 @@ pub spec fn spells<T: Key + Copy + Owned>(words: [List<T>], message: [Size], sym
   is_message(words, message) and spelling(words, message) == symbols
 }
 
+// Whether some message spells these symbols.
+pub spec fn is_spelled<T: Key + Copy + Owned>(words: [List<T>], symbols: [T]) -> Bool {
+  any message: Message { spells(words, message.words, symbols) }
+}
+
 // Whether these are two different messages that spell the same string.
 pub spec fn collide<T: Key + Copy + Owned>(words: [List<T>], a: [Size], b: [Size]) -> Bool {
   is_message(words, a)

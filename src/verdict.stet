@@ -5,9 +5,7 @@ import ./effort { Effort, OutOfEffort, steps_per_word }
 import ./limits { too_many_symbols }
 import ./lookahead { Lookahead }
 import ./search { follow_leftovers }
-import ./terms {
-  Message, begins_message, collide, is_sound, is_sound_below, spelling, spelling_after_push, spells,
-}
+import ./terms { Message, collide, is_sound, is_sound_below, spelling, spelling_after_push, spells }
 import ./trie { Trie }
 
 pub type Verdict<T: Key + Copy + Owned> = sound(Code<T>) | ambiguous(Ambiguity<T>)
@@ -90,16 +88,7 @@ pub fn Code.decode(self, symbols: [T]) -> List<Size> fails DecodeError {
     every message: Message { not spells(@words, message.words, symbols) }
   }
 
-  // The error is for the first symbol that no message has there, or else for the end.
-  claim if fails error {
-    match error {
-      :unexpected_symbol(at) => 0 <= at < symbols.size
-        and begins_message(@words, symbols[..at])
-        and not begins_message(@words, symbols[..at + 1])
-      :unexpected_end(at) => at == symbols.size and begins_message(@words, symbols)
-    }
-  }
-
+  claim if fails error { error.is_true_of(@words, symbols) }
   claim terminates
   claim never panics except [too_many_symbols]
 
