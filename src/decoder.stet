@@ -148,7 +148,6 @@ pub fn Decoder.held_symbols(self) -> Size {
 internal fn Decoder.can_finish(self) -> Bool {
   claim result == is_spelled(@words(), @input())
 
-  proof ends_exactly(@tree)
   @tree.is_at_boundary()
 }
 

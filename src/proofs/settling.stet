@@ -179,16 +179,6 @@ proof fn settles_exactly<T: Key + Copy + Owned>(trie: Trie<T>, tree: Tree<T>, re
   }
 }
 
-proof fn ends_exactly<T: Key + Copy + Owned>(tree: Tree<T>) {
-  require has_every_reading(tree)
-  claim tree.has_reading[tree.position] == is_spelled(tree.words(), tree.input())
-
-  if tree.has_reading[tree.position] {
-    reading_is_true(tree, tree.position)
-    prove spells(tree.words(), Message { words: tree.histories[tree.position] }.words, tree.input())
-  }
-}
-
 proof fn accepts_exactly<T: Key + Copy + Owned>(
   trie: Trie<T>,
   tree: Tree<T>,
