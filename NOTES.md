@@ -31,5 +31,5 @@
 - A full table, and a length with too little room for my count, take no effort, so they're settled even with an effort of 0.
 - A prefix code with a limit of 0 is answered within seconds, and the default effort only runs out if its table or the new words have millions of symbols. With the default effort, any request of a few hundred short words returns within about ten.
 - Effort is counted in steps and not in time, so a request gets the same answer on any machine.
-- Padding's failures come in this order: a block size of 0, a string that isn't whole blocks, a string that isn't a message and less than a block of fill, a string that's so in two ways. The third has plain decoding's reason and position for the whole string, and the last has the first two positions where the message could end.
+- Padding's failures come in this order: a block size of 0, a string that isn't whole blocks, a string that isn't a message and less than a block of fill, a string that two messages are padded to. The third has plain decoding's reason and position for the whole string, and the last has the first two positions where the message could end.
 - Padded decoding takes about as long as plain decoding, whatever the block size.

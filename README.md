@@ -1,6 +1,6 @@
 # codewords
 
-A Stet package that decides whether a table of codewords can always be decoded in one way. If it can't, you get a shortest ambiguous string and two readings of it. If it can, you get a streaming decoder and the lookahead that it needs, and can ask for new words that are safe to add. It follows the words' leftover endings, by the Sardinas-Patterson method.
+A Stet package that decides whether a table of codewords can always be decoded in one way. If it can't, you get a shortest ambiguous string and two readings of it. If it can, you get a streaming decoder and the lookahead that it needs, and can pad messages to whole blocks or ask for new words that are safe to add. It follows the words' leftover endings, by the Sardinas-Patterson method.
 
 Add it to your project with `stet add PATH/TO/THIS/FOLDER local/codewords`, and then:
 
@@ -42,6 +42,8 @@ A word is a `List<T>`, where T is any type that can be a Map's key and doesn't b
 | `room(words, alphabet_size)` | Returns the room that's left for more words. It fails if the table uses more symbols than that. |
 | `suggest(code, request)` | Returns new words that are safe to add, and the grown code. |
 | `encode(words, message)` | Returns the string that a sequence of words spells. |
+| `encode_padded(code, message, padding)` | Returns that string, filled out to whole blocks. |
+| `decode_padded(code, symbols, padding)` | Decodes a whole padded string, without its fill. |
 | `from_texts(texts)` | Makes a table whose symbols are characters. |
 | `code.lookahead` | Is `:bounded(symbols)` or `:unbounded`. |
 | `code.decode(symbols)` | Decodes a whole message. |
@@ -61,6 +63,34 @@ This is the most symbols past the end of a word that the decoder may need before
 | 0, 01, 11 | `:unbounded` | In 0111…, the first word depends on whether the run of 1s is odd or even. |
 
 With no bound, a decoder's memory grows for as long as a stream stays in doubt. If you don't trust the sender, give up when `held_symbols()` passes a limit of your own.
+
+## Padding
+To store messages in whole bytes or records, give a `Padding`: a `block_size` in symbols, and a `fill` symbol, which your table may or may not use. `encode_padded` adds the fewest fill symbols that make whole blocks, so the empty message stays empty. `decode_padded` takes them off, even if the last word ends in the same symbol.
+
+```stet
+import local/codewords
+
+fn main() {
+  words = codewords.from_texts(["00", "010", "011", "10", "110", "1110"])
+  :sound(code) = codewords.check(words) else return
+  padding = codewords.Padding<Char> { block_size: 4, fill: '1' }
+
+  symbols = codewords.encode_padded(code, [0, 2], padding)
+  Console.print(symbols.map(symbol => "{symbol}").join(""))           // 00011111
+  Console.print("{codewords.decode_padded(code, symbols, padding)}")  // [0, 2]
+}
+```
+
+The first of these failures that applies is given. The third is a `DecodeError`, and the others are a `PaddingError`. Each prints as a sentence.
+
+| Failure | From | Why |
+|-|-|-|
+| `:zero_block_size` | Both | The block size is 0. |
+| `:partial_block(length)` | Decoding | The string isn't a whole number of blocks. |
+| `:unexpected_symbol(position)`, `:unexpected_end(position)` | Decoding | The string isn't a message and then less than a block of fill. This is what `code.decode` says of the same string. |
+| `:ambiguous_fill(first, second)` | Both | Two messages are padded to this string. These are the first two positions where one could end. |
+
+**A sound code doesn't make every fill safe.** With 0, 10, 11, blocks of 4 and the fill 1, word 0 alone and words 0, 2 would both be stored as 0111. So `encode_padded` refuses both messages, and `decode_padded` refuses that string. A message that needs no fill can be refused too, if its ending looks like fill. The code's other messages still work. This never happens with a fill that no word ends in, or in a prefix code where no word is all fill, such as JPEG's.
 
 ## Room
 With an alphabet of k symbols, a word of n symbols takes 1/k^n of the room, and a sound code never takes more than all of it (the Kraft-McMillan inequality). A `Room` is what's left, as an exact `numerator` and `denominator`. If it `is_full()`, no word can be added. If it `is_overfull()`, no words of those lengths are sound. `max_new_words(length)` is an upper limit, since a word that fits the room can still clash with the others, so `check` the new table, or let `suggest` choose. If there's room, that number has about `length` digits, so limit a length that comes from outside.
@@ -87,7 +117,7 @@ A failure is a `SuggestError`, and the first of these that applies is given. A r
 | `:empty_alphabet`, `:repeated_symbol(symbol)`, `:missing_symbol(symbol)` | The alphabet is empty, repeats a symbol, or lacks one that the table or the beginning uses. |
 | `:limit_too_low(lookahead)` | Your limit is below the code's present lookahead, which this holds. |
 | `:table_full` | The table has no room, for this alphabet. |
-| `:none_fits` | No length up to `longest` gives enough words. You never get a partial list. |
+| `:none_fits` | For one word, none up to `longest` fits. For several, the first fit fell short at every length. You never get a partial list. |
 | `:gave_up(length)` | The effort ran out at this length, and no shorter one gives enough. More effort may find words. |
 
 A failure prints as a sentence if its type of symbol can be printed. Effort is counted in steps and not time, so a request gets the same answer on any machine, and more effort never changes which words you get.
@@ -95,10 +125,12 @@ A failure prints as a sentence if its type of symbol can be printed. Effort is c
 ## Speed
 A table of 100,000 short words is checked in about a second, and typical codes decode at 9 to 40 million symbols a second (bench/main.stet). A check's time can grow with the square of each word's length, so one repetitive word of 20,000 symbols takes 6 seconds, a random one of 100,000 can take 9, and 1,000 repetitive words of 1,000 symbols take 12. If you don't trust a table, limit its size first. Each symbol costs the decoder a step for each rival reading, and there are never more of those than the longest word has symbols.
 
+`decode_padded` takes about as long as `decode`, and a quick look at each fill symbol. A million JPEG words in blocks of 65,536 take under 0.2 seconds (bench/padding.stet). It copies its decoder once, so a message that stays in doubt to its end takes twice the memory and half as long again. `encode_padded` decodes its string to see that it has one reading, so it takes that long too. It builds the fill in memory, so limit a block size that comes from outside.
+
 `suggest` spends no effort on a full table, or on a length with too little room. With a limit of 0, a prefix code takes about twice as long to grow as the grown table takes to check: under a millisecond for 1,000 words over 256 symbols, and about a second after words of up to 5,000 symbols. The default effort is then enough for 1,000 new words of 10,000 symbols, or a million of 20. Other searches may have to check the table again for each string. With the default effort and a few hundred short words, the slowest requests that were found take under 4 seconds and 700 MB in an optimized build, with bytes as symbols (bench/suggest.stet). With short texts, they take up to 6 seconds and more memory. Time and memory can grow in proportion to the effort, and a step takes longer if the symbols are large.
 
 ## What's proved
-The terms that the claims use are in src/terms.stet, and the rules that take several calls are in proved.stet.
+The terms that the claims use are in src/terms.stet and src/proofs/padding.stet, and the rules that take several calls are in proved.stet.
 
 **The verdict**
 - If a code is called sound, no two different messages spell the same string.
@@ -109,6 +141,12 @@ The terms that the claims use are in src/terms.stet, and the rules that take sev
 - After every call, it has released exactly the words that are complete and that no continuation could change. `take_words` and `finish` hand each of them over once, in order, and `held_symbols` counts the symbols after them.
 - It refuses a symbol exactly if no message goes on that way, and an end exactly if no message spells the stream. The error has that position, in `decode` too, and a `push` or a `finish` that fails leaves the decoder as it was.
 - `encode` returns a message's words, joined in order. That string decodes to the same message, whether it arrives whole or a symbol at a time.
+
+**Padding**
+- A padded string is a whole number of blocks: the message's plain string, and then less than one block of fill. It decodes to that message.
+- `decode_padded` returns a message exactly if that message, and no other, is padded to the string. Otherwise it gives the first failure that applies. A `DecodeError` has plain decoding's reason and position, and a message could end at both of an `:ambiguous_fill`'s positions.
+- `encode_padded` only refuses a block size of 0, or a message whose padded string is another's too.
+- With a block size of 1, the strings and words are those without padding.
 
 **The lookahead**
 - A bound is enough to tell any word from its rivals, and no smaller one is. The decoder releases each word within it.
@@ -124,20 +162,21 @@ The terms that the claims use are in src/terms.stet, and the rules that take sev
 - A request is refused for its alphabet exactly if that's bad, and otherwise for its limit exactly if that's too low. Apart from those, a request for zero words succeeds.
 
 **Ending and panics**
-- `check`, `decode`, `push` and `finish` always end, and so does `suggest`'s search of the lengths that have room.
-- The first four don't panic, unless a count of symbols overflows. That takes a stream of 2^63 symbols, or two readings that stay rivals for 2^56.
+- `check`, `decode`, `decode_padded`, `push` and `finish` always end, and so does `suggest`'s search of the lengths that have room.
+- The first five don't panic, unless a count of symbols overflows. That takes a stream of 2^63 symbols, or two readings that stay rivals for 2^56.
 - No index, sum or conversion in the rest of the package's own code can fail either.
 
 ### Where the proofs stop
 - They assume that memory doesn't run out, and don't say how long a call takes. A symbol of a recursive type could be nested deeply enough to use up the stack.
 - They're made for one type of symbol at a time. Here that's the three in proved.stet, which hold numbers, texts, lists, optionals, cases and `()`, and the demo's and the benchmark's. The code only copies, compares and hashes symbols. If your program has any claim of its own, your first release repeats some of the proofs for your type, which can take a minute.
-- `encode` checks at run time that each word number is in the table, and panics if one isn't.
-- `stet add` doesn't read proofs, so it reports 2 calls of `panic`, 40 unproved guards and 6 loops that may not terminate. The two panics are the overflow and the divisor's check, and the claims rule out the rest. For the same reason, a program that says `must terminate` can't use the package, but your function that calls `check` can `claim terminates`. A program that says `must not panic` can't use it either, but one that says `must only panic explicitly` can.
+- `encode` and `encode_padded` check at run time that each word number is in the table, and panic if one isn't.
+- `stet add` doesn't read proofs, so it reports 2 calls of `panic`, 44 unproved guards and 8 loops that may not terminate. The two panics are the overflow and the divisor's check, and the claims rule out the rest. For the same reason, a program that says `must terminate` can't use the package, but your function that calls `check` can `claim terminates`. A program that says `must not panic` can't use it either, but one that says `must only panic explicitly` can.
 
 ## What's only tested
 - The room is in lowest terms, and an alphabet is refused exactly if it's too small. That `room`, `max_new_words` and `suggest`'s measuring of the room end, and that the big numbers under them don't panic, is only tested too.
 - That the new words are the first fit in your alphabet's order, and that lookahead is spent only where it buys shorter words. For several words, that the length is the first with enough, and that `:none_fits` is right.
 - That `suggest` gives up no sooner than it should, and that the effort doesn't change the words. Which fault of an alphabet is named, and that a full table gets `:table_full` and no other does.
+- That an `:ambiguous_fill`'s positions are the first two, and that the two kinds of fill that are called safe above never get one.
 - Which of an ambiguity's readings comes `first`, what `from_texts` makes, and how results and errors are printed.
 
-In case a claim says the wrong thing, the verdict, the lookahead and the decoder are also compared with a model that keeps every reading. That covers all binary tables of up to three words of up to four symbols, small random tables, and tables of up to 400 words over as many as 256 symbols. Suggestions are compared with a model that tries every string, for those binary tables and for small random requests. test/large_requests.sh runs the largest requests, test/plain_release.sh releases the example above in a new project, and slow/user_release.sh releases a program that has a claim and thirteen types of symbol.
+In case a claim says the wrong thing, the verdict, the lookahead and the decoder are also compared with a model that keeps every reading. That covers all binary tables of up to three words of up to four symbols, small random tables, and tables of up to 400 words over as many as 256 symbols. Suggestions are compared with a model that tries every string, for those binary tables and for small random requests. Padding is compared with a model that pads every reading, for those tables and for random messages, whole or damaged. test/large_requests.sh runs the largest requests, test/large_blocks.sh pads long messages and large blocks, test/plain_release.sh releases the examples above in a new project, and slow/user_release.sh releases a program that has a claim and thirteen types of symbol.

@@ -3,6 +3,12 @@ import random
 import ./model { Symbol }
 import ./tables
 
+// Whether README.md promises that this fill can always be told from a message.
+fn is_safe_fill(code: Code<Symbol>, fill: Symbol) -> Bool {
+  if code.words.all(word => word.last() != fill) { return true }
+  code.lookahead == :bounded(0) and code.words.all(word => word.any(symbol => symbol != fill))
+}
+
 // Decodes a string, and encodes each message that would be padded to it.
 fn compare_with_model(code: Code<Symbol>, string: [Symbol], padding: Padding<Symbol>) {
   if string.size % padding.block_size != 0 {
@@ -23,6 +29,7 @@ fn compare_with_model(code: Code<Symbol>, string: [Symbol], padding: Padding<Sym
       expect encode_padded(code, message, padding) == string
     }
     else => {
+      expect not is_safe_fill(code, padding.fill)
       ends = messages[..2].map(message => message.sum(word => code.words[word].size))
       expect decode_padded(code, string, padding) fails :ambiguous_fill(first, second)
         and ends == [first, second]
