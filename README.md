@@ -139,17 +139,17 @@ The terms that the claims use are in src/terms.stet and src/proofs/padding.stet,
 **The decoder**
 - It decodes by the words that were checked, and those are sound.
 - After every call, it has released exactly the words that are complete and that no continuation could change. `take_words` and `finish` hand each of them over once, in order, and `held_symbols` counts the symbols after them.
-- It refuses a symbol exactly if no message goes on that way, and an end exactly if no message spells the stream. The error has that position, in `decode` too, and a `push` or a `finish` that fails leaves the decoder as it was.
+- `push` refuses a symbol exactly if no message goes on that way, and `finish` fails exactly if the stream isn't a whole message. Either failure leaves the decoder as it was. Their errors, and `decode`'s, give the right position.
 - `encode` returns a message's words, joined in order. That string decodes to the same message, whether it arrives whole or a symbol at a time.
 
 **Padding**
 - A padded string is a whole number of blocks: the message's plain string, and then less than one block of fill. It decodes to that message.
-- `decode_padded` returns a message exactly if that message, and no other, is padded to the string. Otherwise it gives the first failure that applies. A `DecodeError` has plain decoding's reason and position, and a message could end at both of an `:ambiguous_fill`'s positions.
-- `encode_padded` only refuses a block size of 0, or a message whose padded string is another's too.
+- `decode_padded` returns a message exactly if that message, and no other, is padded to the string. Otherwise it gives the first failure that applies. A `DecodeError` has plain decoding's reason and position, and `:ambiguous_fill` names two places where the message could end.
+- `encode_padded` only refuses a block size of 0, or a message whose padded string is another's too. If one of your words is all fill, that can be most messages.
 - With a block size of 1, the strings and words are those without padding.
 
 **The lookahead**
-- A bound is enough to tell any word from its rivals, and no smaller one is. The decoder releases each word within it.
+- If the lookahead is `:bounded(n)`, the decoder releases each word within n symbols of its end. No smaller number would be enough for every message.
 - A code is labeled `:unbounded` exactly if no bound is enough.
 
 **The room**
@@ -157,18 +157,19 @@ The terms that the claims use are in src/terms.stet and src/proofs/padding.stet,
 - `is_full` and `is_overfull` say whether that fraction is zero or negative, and `max_new_words` is the most words of a length that fit in it.
 
 **New words**
-- A grown code is sound and within your limit, and every old message decodes to the same word numbers. Its table is your words and then as many new ones as you asked for. Those have one length, up to your longest, and have your alphabet and beginning.
-- If you ask for one word, no shorter word would meet your request. If you're told that none fits or that the table is full, none up to your longest would, and if the search gives up, none below the length that it names would. That includes the lengths that it skips, since the Kraft-McMillan inequality is proved too.
+- A grown code is sound and within your limit, and every old message decodes to the same word numbers. Its table is your words and then as many new ones as you asked for. Those are all one length, up to your `longest`, use only your `alphabet` and start with your `beginning`.
+- If you ask for one word and get it, no shorter word would meet your request.
+- If you ask for one word and get `:none_fits` or `:table_full`, no word would meet your request. After `:gave_up(length)`, no word shorter than that length would. That the search doesn't give up too soon is only tested, and so are these three answers when you ask for several words.
 - A request is refused for its alphabet exactly if that's bad, and otherwise for its limit exactly if that's too low. Apart from those, a request for zero words succeeds.
 
 **Ending and panics**
-- `check`, `decode`, `decode_padded`, `push` and `finish` always end, and so does `suggest`'s search of the lengths that have room.
-- The first five don't panic, unless a count of symbols overflows. That takes a stream of 2^63 symbols, or two readings that stay rivals for 2^56.
+- `check`, `decode`, `decode_padded`, `push` and `finish` always end, and don't panic unless a count of symbols overflows. That takes a stream of 2^63 symbols, or two readings that stay rivals for 2^56.
+- `suggest`'s search always ends. It measures the room first, and that part is only tested to end.
 - No index, sum or conversion in the rest of the package's own code can fail either.
 
 ### Where the proofs stop
 - They assume that memory doesn't run out, and don't say how long a call takes. A symbol of a recursive type could be nested deeply enough to use up the stack.
-- They're made for one type of symbol at a time. Here that's the three in proved.stet, which hold numbers, texts, lists, optionals, cases and `()`, and the demo's and the benchmark's. The code only copies, compares and hashes symbols. If your program has any claim of its own, your first release repeats some of the proofs for your type, which can take a minute.
+- They're made for sample types of symbol, and not for all types at once, though the code only copies, compares and hashes symbols. The room is proved for bytes and characters. The rest is proved for the three types in proved.stet, which between them hold numbers, texts, lists, optionals, cases and `()`. If your program has any claim of its own, your first release repeats some of the proofs for your type, which can take a minute.
 - `encode` and `encode_padded` check at run time that each word number is in the table, and panic if one isn't.
 - `stet add` doesn't read proofs, so it reports 2 calls of `panic`, 44 unproved guards and 8 loops that may not terminate. The two panics are the overflow and the divisor's check, and the claims rule out the rest. For the same reason, a program that says `must terminate` can't use the package, but your function that calls `check` can `claim terminates`. A program that says `must not panic` can't use it either, but one that says `must only panic explicitly` can.
 
