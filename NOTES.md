@@ -1,7 +1,7 @@
 # Notes
 
 ## Open questions about the spec
-- **What should padding do when the fill can't be told from the message?** The ticket doesn't say, and it can happen in a sound code. With 0, 10, 11, blocks of 4 and the fill 1, word 0 alone and words 0, 2 would both be padded to 0111. Any answer for that string would break rules 1 and 5 for one of them. So decoding refuses a string with two readings, and encoding refuses each message that would be padded to one, while the message is still in hand. Other messages in that code work. The alternatives are to refuse such a code and fill outright, or to change the format so that it marks where the message ends.
+None.
 
 ## Rules that must always hold
 1. If my code is called sound, no message can be read in two ways.
@@ -17,6 +17,8 @@
 11. A search for new words gives up rather than hang. Giving up never passes for "none fits", and never changes which words I get.
 12. A padded string is a whole number of blocks: my message's plain string, and then less than one block of fill.
 13. With a block size of 1, I get the same strings and words as without padding.
+14. If I'm told that my padding is safe, no message is ever refused for its fill. If I'm told that it isn't, some message is.
+15. With an unsafe padding, just the strings with two readings are refused, and the messages that are padded to them. The others still work, whether or not I asked first.
 
 ## Other rules
 - The same table, in the same order, always gives the same ambiguous string, even if several are equally short.
@@ -33,3 +35,4 @@
 - Effort is counted in steps and not in time, so a request gets the same answer on any machine.
 - Padding's failures come in this order: a block size of 0, a string that isn't whole blocks, a string that isn't a message and less than a block of fill, a string that two messages are padded to. The third has plain decoding's reason and position for the whole string, and the last has the first two positions where the message could end.
 - Padded decoding takes about as long as plain decoding, whatever the block size.
+- Asking whether a padding is safe takes no longer than about a check of the table, however large the block.
