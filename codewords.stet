@@ -80,8 +80,15 @@ pub fn encode<T: Key + Copy + Owned>(words: [List<T>], message: [Size]) -> List<
   verdict.encode(words, message)
 }
 
+// Returns whether no two different messages, however long, are padded to the same string. If so,
+// `encode_padded` refuses none of them. It takes about as long as checking the table.
+pub fn is_safe_padding<T: Key + Copy + Owned>(code: Code<T>, padding: Padding<T>) -> Bool
+    fails PaddingError {
+  padded.is_safe(code, padding)
+}
+
 // Returns a message's string, and then the fewest fill symbols that make whole blocks. It fails if
-// another message would be padded to the same string.
+// another message would be padded to the same string, so ask `is_safe_padding` first.
 pub fn encode_padded<T: Key + Copy + Owned>(
   code: Code<T>,
   message: [Size],

@@ -345,6 +345,47 @@ test "messages that would share a padded string are refused, and the code's othe
   expect filled(["0", "10", "11"], 4, '1', [0, 0, 2]) fails :ambiguous_fill(2, 4)
 }
 
+fn is_safe(texts: [Str], block_size: Size, fill: Char) -> Bool {
+  is_safe_padding(code_of(texts), Padding { block_size, fill })
+}
+
+test is_safe {
+  ["0", "10", "11"], 1, '1'        => true
+  ["0", "10", "11"], 2, '1'        => true
+  ["0", "10", "11"], 3, '1'        => false
+  ["0", "10", "11"], 8, '1'        => false
+  ["0", "10", "11"], trillion, '1' => false
+  ["0", "10", "11"], 1, '0'        => true
+  ["0", "10", "11"], 2, '0'        => false
+  ["0", "10", "11"], 0, '1'        => fails :zero_block_size
+  ["0", "10", "11"], 0, 'x'        => fails :zero_block_size
+  jpeg, 8, '1'                     => true
+  jpeg, trillion, '1'              => true
+  jpeg, Size.largest(), '1'        => true
+  jpeg, 2, '0'                     => true
+  jpeg, 3, '0'                     => false
+  [], trillion, '0'                => true
+  [], 0, '0'                       => fails :zero_block_size
+  ["0", "01"], 2, '1'              => false
+  ["0", "0101"], 2, '1'            => true
+  ["0", "0101"], 8, '1'            => true
+  ["0", "0101"], trillion, '1'     => true
+  ["a", "ab", "bcc"], 2, 'c'       => true
+  ["a", "ab", "bcc"], 3, 'c'       => false
+}
+
+test "a fill that the table lacks is safe" {
+  expect is_safe(["0", "10", "11"], each(1, 2, 3, 8, trillion), 'x')
+}
+
+test "an unsafe padding refuses the messages that share a string, and no others" {
+  expect filled(jpeg, 3, '0', [6]) fails :ambiguous_fill(4, 6)
+  expect filled(jpeg, 3, '0', [6, 0]) fails :ambiguous_fill(4, 6)
+  expect filled(["a", "ab", "bcc"], 3, 'c', [1, 1]) fails :ambiguous_fill(4, 6)
+  expect filled(["a", "ab", "bcc"], 3, 'c', [1, 0, 2]) fails :ambiguous_fill(4, 6)
+  expect filled(["0", "10", "11"], 8, '1', [1, 1, 1, 1]) == "10101010"
+}
+
 fn refusal_of(block_size: Size, string: Str) -> Text {
   "{unpadded(["0", "01"], block_size, '1', string)}" catch error { "{error}" }
 }

@@ -4,7 +4,9 @@
 // same string. Such a string is refused, since any answer would be wrong for one of them.
 
 import ./decoder { DecodeError, Decoder }
+import ./effort { Effort }
 import ./limits { too_many_symbols }
+import ./search { follow_leftovers }
 import ./terms { Message, begins_message, is_message, is_spelled, spelling, spells }
 import ./verdict { Code }
 
@@ -26,6 +28,21 @@ PaddingError is Shown {
         "the fill can't be told from the message, which could end at position {first} or {second}"
     }
   }
+}
+
+// Two messages are padded alike only if one's string is the other's and then less than a block of
+// fill. Any such pair is enough, since the same words can be put before both to make the longer one
+// whole blocks. What one reading can have beyond another is a leftover, so only those are tried.
+pub fn is_safe<T: Key + Copy + Owned>(code: Code<T>, padding: Padding<T>) -> Bool
+    fails PaddingError {
+  if padding.block_size == 0 { fail :zero_block_size }
+  var effort = Effort { steps_left: none }
+  outcome = follow_leftovers(code.words, code.trie, edit effort) catch _ { never }
+  not outcome.rivalries.any(rivalry => padding.could_be_fill(rivalry.leftover))
+}
+
+fn Padding.could_be_fill(self, symbols: [T]) -> Bool {
+  symbols.size < @block_size and symbols.all(symbol => symbol == @fill)
 }
 
 pub fn encode<T: Key + Copy + Owned>(code: Code<T>, message: [Size], padding: Padding<T>) -> List<T>

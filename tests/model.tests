@@ -168,3 +168,27 @@ pub fn messages_padded_to(
 
   messages.filter(message => padded(words, message, block_size, fill) == string)
 }
+
+// Whether no two messages are padded to the same string. It tries all strings, and fills out each
+// that's a message, to see if another ends on the way. It skips one that's as far into its block as
+// an earlier one, and whose readings have the same symbols left to read.
+pub fn is_safe_padding(words: [Word], block_size: Int, fill: Symbol) -> Bool {
+  var queue = Deque<(Int, List<Reading>)>(), seen = Set<(Int, List<Text>)>()
+  queue.push_back((0, [Reading {}]))
+  while queue.pop_front() is some((size, readings)) {
+    state = readings.map(reading => "{reading.unread}").sorted()
+    if not seen.add((size % block_size, state)) { continue }
+    for symbol in next_symbols(words, readings) {
+      queue.push_back((size + 1, advance(words, readings, symbol)))
+    }
+
+    if not readings.any(reading => reading.unread.is_empty()) { continue }
+    var filled = readings
+    for _ in size..size.round_up(block_size) {
+      filled = advance(words, filled, fill)
+      if filled.any(reading => reading.unread.is_empty()) { return false }
+    }
+  }
+
+  true
+}

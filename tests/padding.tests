@@ -1,4 +1,4 @@
-import codewords { Code, DecodeError, Padding, decode_padded, encode_padded }
+import codewords { Code, DecodeError, Padding, decode_padded, encode_padded, is_safe_padding }
 import random
 import ./model { Symbol }
 import ./tables
@@ -29,7 +29,7 @@ fn compare_with_model(code: Code<Symbol>, string: [Symbol], padding: Padding<Sym
       expect encode_padded(code, message, padding) == string
     }
     else => {
-      expect not is_safe_fill(code, padding.fill)
+      expect not is_safe_fill(code, padding.fill) and not is_safe_padding(code, padding)
       ends = messages[..2].map(message => message.sum(word => code.words[word].size))
       expect decode_padded(code, string, padding) fails :ambiguous_fill(first, second)
         and ends == [first, second]
@@ -65,5 +65,27 @@ test "padded messages follow the model, whole or damaged" (seed: u64) {
     if string.is_empty() { continue }
     string[rng.below(string.size)] = rng.below(3)
     compare_with_model(code, string, padding)
+  }
+}
+
+fn compare_safety_with_model(code: Code<Symbol>, padding: Padding<Symbol>) {
+  expected = model.is_safe_padding(code.words, padding.block_size, padding.fill)
+  expect is_safe_padding(code, padding) == expected
+  expect expected or not is_safe_fill(code, padding.fill)
+}
+
+test "every small sound code's padding is safe exactly if the model's is" {
+  set_time_limit(120s)
+  padding = Padding<Symbol> { block_size: each(1..7), fill: each(0, 1) }
+  for words in tables.small_tables() {
+    if codewords.check(words) is :sound(code) { compare_safety_with_model(code, padding) }
+  }
+}
+
+test "a random code's padding is safe exactly if the model's is" (seed: u64) {
+  var rng = random.new(seed)
+  for _ in 0..10 {
+    code = tables.random_code(edit rng)
+    compare_safety_with_model(code, Padding { block_size: 1 + rng.below(9), fill: rng.below(2) })
   }
 }
