@@ -1,5 +1,6 @@
-// Times padding against plain decoding, with long messages and large blocks. The answers go to
-// standard output, for test/large_blocks.sh, and the times to the log.
+// Times padding against plain decoding, with long messages and large blocks, and asking whether
+// it's safe against a check. The answers go to standard output, for test/large_blocks.sh, and the
+// times to the log.
 import codewords { Padding }
 
 const jpeg: [Str] = [
@@ -24,6 +25,16 @@ fn time_padding(title: Str, texts: [Str], message: [Size], block_size: Size) {
   Console.print("{title}: {symbols.size} symbols, decodes {decoded == message}")
 }
 
+fn time_asking(title: Str, texts: [Text], block_size: Size) {
+  words = texts.map(text => text.char_list())
+  start = Clock.monotonic()
+  :sound(code) = codewords.check(words) else panic("the benchmark's codes are sound")
+  middle = Clock.monotonic()
+  is_safe = codewords.is_safe_padding(code, Padding { block_size, fill: '1' })
+  Log.line("{title}: check {middle - start}, asking {Clock.monotonic() - middle}")
+  Console.print("{title}: safe {is_safe}")
+}
+
 fn copies(word: Size, count: Size) -> List<Size> { List.filled(count, word) }
 
 fn main() {
@@ -38,4 +49,10 @@ fn main() {
     65_536,
   )
   time_padding("fill that's a word", ["0", "1"], [0], 10_000_000)
+
+  numbers = List.filled_by(100_000, number => "{number.to_radix(2, 17)}0")
+  time_asking("100,000 words", numbers, Size.largest())
+  time_asking("500 nested words", List.filled_by(500, size => "1{"0".repeat(size)}"), 1 << 40)
+  time_asking("5,000 long leftovers", ["0", "{"0".repeat(5000)}{"1".repeat(5000)}"], 5000)
+  time_asking("a block that's one longer", ["0", "{"0".repeat(5000)}{"1".repeat(5000)}"], 5001)
 }
