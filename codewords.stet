@@ -84,6 +84,12 @@ pub fn encode<T: Key + Copy + Owned>(words: [List<T>], message: [Size]) -> List<
 // `encode_padded` refuses none of them. It takes about as long as checking the table.
 pub fn is_safe_padding<T: Key + Copy + Owned>(code: Code<T>, padding: Padding<T>) -> Bool
     fails PaddingError {
+  claim if padding.block_size == 0 {
+    fails :zero_block_size
+  } else {
+    succeeds and result == padding.is_safe_for(code.words)
+  }
+
   padded.is_safe(code, padding)
 }
 
@@ -97,6 +103,7 @@ pub fn encode_padded<T: Key + Copy + Owned>(
   require message.all(word => word < code.words.size)
   claim if succeeds { padding.pads_only(code.words, message, result) }
   claim if fails error { padding.is_encoding_failure(code.words, message, error) }
+  claim fails == (padding.block_size == 0 or padding.shares_string(code.words, message))
 
   padded.encode(code, message, padding)
 }

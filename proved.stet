@@ -78,6 +78,20 @@ pub fn unpadding_undoes_padding<T: Key + Copy + Owned>(
   decoded == message
 }
 
+// If a padding is called safe, no message is refused.
+pub fn safe_padding_refuses_nothing<T: Key + Copy + Owned>(
+  code: Code<T>,
+  message: [Size],
+  padding: Padding<T>,
+) -> Bool {
+  require message.all(word => word < code.words.size)
+  claim succeeds and result
+
+  is_safe = codewords.is_safe_padding(code, padding) catch _ { false }
+  _ = encode_padded(code, message, padding) catch _ { return not is_safe }
+  true
+}
+
 // With blocks of 1, no message is refused, and the strings and words are those without padding.
 pub fn blocks_of_one_add_nothing<T: Key + Copy + Owned>(
   code: Code<T>,
@@ -140,6 +154,7 @@ fn round_trip<T: Key + Copy + Owned>(
     and streaming_undoes_encoding(code, message)
     and growing_keeps_messages(code, request, message)
     and unpadding_undoes_padding(code, message, padding)
+    and safe_padding_refuses_nothing(code, message, padding)
     and blocks_of_one_add_nothing(code, message, padding.fill)
 }
 

@@ -5,7 +5,7 @@
 // and a cycle of moves is a doubt that can last forever.
 
 import ./limits { add_lengths }
-import ./search { Link, Move, Outcome, Rivalry, leaves }
+import ./search { Link, Move, Outcome, Rivalry, leaves, link_for }
 import ./terms {
   Message, agree_for, are_rivals, begins_word, is_enough_lookahead, is_message, is_sound, spelling,
 }

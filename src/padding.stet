@@ -6,11 +6,13 @@
 import ./decoder { DecodeError, Decoder }
 import ./effort { Effort }
 import ./limits { too_many_symbols }
-import ./search { follow_leftovers }
-import ./terms { Message, begins_message, is_message, is_spelled, spelling, spells }
+import ./search { Outcome, follow_leftovers, link_for, no_tie_if_sound, readings_of }
+import ./terms {
+  Message, begins_message, is_message, is_spelled, no_empty_word, spelling, spelling_splits, spells,
+}
 import ./verdict { Code }
 
-part proofs/padding
+part proofs/padding, proofs/safe_padding
 
 // `block_size` counts symbols. The table may or may not use `fill`.
 pub data Padding<T: Key + Copy + Owned> { block_size: Size, fill: T }
@@ -35,13 +37,27 @@ PaddingError is Shown {
 // whole blocks. What one reading can have beyond another is a leftover, so only those are tried.
 pub fn is_safe<T: Key + Copy + Owned>(code: Code<T>, padding: Padding<T>) -> Bool
     fails PaddingError {
+  claim if padding.block_size == 0 {
+    fails :zero_block_size
+  } else {
+    succeeds and result == padding.is_safe_for(code.words)
+  }
+
+  claim terminates
+  claim never panics except [too_many_symbols]
+
   if padding.block_size == 0 { fail :zero_block_size }
+  prove every at, word in code.words { word.size > 0 } by { no_empty_word(code.words, Size(at)) }
   var effort = Effort { steps_left: none }
   outcome = follow_leftovers(code.words, code.trie, edit effort) catch _ { never }
+  proof no_tie_if_sound(code.words, outcome)
+  proof safe_unless_fill_is_left(code.words, outcome, padding)
   not outcome.rivalries.any(rivalry => padding.could_be_fill(rivalry.leftover))
 }
 
 fn Padding.could_be_fill(self, symbols: [T]) -> Bool {
+  claim result == @is_fill_from(symbols, 0)
+
   symbols.size < @block_size and symbols.all(symbol => symbol == @fill)
 }
 
@@ -50,6 +66,7 @@ pub fn encode<T: Key + Copy + Owned>(code: Code<T>, message: [Size], padding: Pa
   require message.all(word => word < code.words.size)
   claim if succeeds { padding.pads_only(code.words, message, result) }
   claim if fails error { padding.is_encoding_failure(code.words, message, error) }
+  claim fails == (padding.block_size == 0 or padding.shares_string(code.words, message))
 
   if padding.block_size == 0 { fail :zero_block_size }
   var symbols = verdict.encode(code.words, message)

@@ -8,7 +8,10 @@
 
 import ./effort { Effort, OutOfEffort, steps_per_lookup, steps_per_record }
 import ./limits { add_lengths }
-import ./terms { Message, collide, is_message, is_sound, is_sound_below, spelling }
+import ./terms {
+  Message, collide, is_message, is_sound, is_sound_below, only_reading, spelling,
+  spelling_after_push,
+}
 import ./trie { Trie, overlap }
 
 part proofs/ending, proofs/links, proofs/no_miss, proofs/retrace
@@ -50,7 +53,7 @@ internal fn follow_leftovers<T: Key + Copy + Owned>(
   edit effort: Effort,
 ) -> Outcome<T> fails OutOfEffort {
   from words
-  require words.all(word => word.size > 0)
+  proved require words.all(word => word.size > 0)
   proved require trie.words() == words
   claim effort.is_left_of(old effort), succeeds or effort.steps_left is not none
   claim if succeeds {

@@ -228,21 +228,6 @@ proof fn lasts_no_longer<T: Key + Copy + Owned>(
   }
 }
 
-spec fn link_for<T: Key + Copy + Owned>(
-  words: [List<T>],
-  outcome: Outcome<T>,
-  id: Int,
-  word: Size,
-) -> Link {
-  opaque
-
-  require outcome.is_complete(words), 0 <= id < outcome.rivalries.size, word < words.size
-  require word != id, overlap(words[word], outcome.rivalries[id].leftover)
-  claim outcome.links.has(result), result.move.rivalry == id, result.move.word == word
-
-  outcome.links.first_where(link => link.move.rivalry == id and link.move.word == word) else never
-}
-
 // Returns a doubt of at least this many symbols, by following open links.
 spec fn doubt_beyond<T: Key + Copy + Owned>(
   words: [List<T>],

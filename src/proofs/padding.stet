@@ -79,3 +79,15 @@ pub spec fn Padding.is_encoding_failure(
   error is :ambiguous_fill(_, _)
     and @is_decoding_failure(words, @added_to(spelling(words, message)), error)
 }
+
+// Whether another message is padded to the same string as this one.
+pub spec fn Padding.shares_string(self, words: [List<T>], message: [Size]) -> Bool {
+  @block_size > 0 and is_message(words, message) and any other: Message {
+    other.words != message and @pads(words, other.words, @added_to(spelling(words, message)))
+  }
+}
+
+// Whether no two different messages, however long, are padded to the same string.
+pub spec fn Padding.is_safe_for(self, words: [List<T>]) -> Bool {
+  every message: Message { not @shares_string(words, message.words) }
+}

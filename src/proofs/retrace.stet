@@ -76,3 +76,47 @@ spec fn end_level<T: Key + Copy + Owned>(
     and rivalry.leftover + spelling(words, leader) == spelling(words, trailer)
     and rivalry.length + spelling(words, leader).size <= limit
 }
+
+// Returns a leader and a trailer that have this rivalry's leftover.
+pub spec fn readings_of<T: Key + Copy + Owned>(
+  words: [List<T>],
+  outcome: Outcome<T>,
+  id: Int,
+) -> (Message, Message) {
+  opaque
+
+  require words.size <= Size.largest(), are_reachable(words, outcome.rivalries)
+  require 0 <= id < outcome.rivalries.size
+  decreases outcome.rivalries[id].length - outcome.rivalries[id].leftover.size
+  claim is_message(words, result.0.words), is_message(words, result.1.words)
+  claim result.0.words.size > 0
+  claim if result.1.words.first() is some(word) {
+    result.0.words[0] != word
+  } else {
+    result.0.words[0] == id
+  }
+
+  claim spelling(words, result.0.words)
+    == spelling(words, result.1.words) + outcome.rivalries[id].leftover
+
+  move = outcome.rivalries[id].last_move
+    else return (Message { words: [Size(id)] }, Message { words: [] })
+
+  prove outcome.rivalries[move.word].leftover.size > 0
+  (leader, trailer) = readings_of(words, outcome, move.rivalry)
+  proof spelling_after_push(words, trailer.words, move.word)
+  moved = Message { words: trailer.words + [move.word] }
+  takes_lead = words[move.word].size > outcome.rivalries[move.rivalry].leftover.size
+  if takes_lead { (moved, leader) } else { (leader, moved) }
+}
+
+pub proof fn no_tie_if_sound<T: Key + Copy + Owned>(words: [List<T>], outcome: Outcome<T>) {
+  require words.size <= Size.largest(), is_sound(words)
+  claim if outcome.tie is some(tie) { not outcome.can_retrace(words, tie) }
+
+  tie = outcome.tie else return
+  if not outcome.can_retrace(words, tie) { return }
+  (leader, trailer) = readings_of(words, outcome, tie.rivalry)
+  spelling_after_push(words, trailer.words, tie.word)
+  only_reading(words, leader.words, trailer.words + [tie.word])
+}
