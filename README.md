@@ -44,6 +44,7 @@ A word is a `List<T>`, where T is any type that can be a Map's key and doesn't b
 | `encode(words, message)` | Returns the string that a sequence of words spells. |
 | `encode_padded(code, message, padding)` | Returns that string, filled out to whole blocks. |
 | `decode_padded(code, symbols, padding)` | Decodes a whole padded string, without its fill. |
+| `is_safe_padding(code, padding)` | Returns whether `encode_padded` accepts every message. |
 | `from_texts(texts)` | Makes a table whose symbols are characters. |
 | `code.lookahead` | Is `:bounded(symbols)` or `:unbounded`. |
 | `code.decode(symbols)` | Decodes a whole message. |
@@ -74,6 +75,10 @@ fn main() {
   words = codewords.from_texts(["00", "010", "011", "10", "110", "1110"])
   :sound(code) = codewords.check(words) else return
   padding = codewords.Padding<Char> { block_size: 4, fill: '1' }
+  if not codewords.is_safe_padding(code, padding) {
+    Console.print("some messages would be refused, so choose another fill or a smaller block")
+    return
+  }
 
   symbols = codewords.encode_padded(code, [0, 2], padding)
   Console.print(symbols.map(symbol => "{symbol}").join(""))           // 00011111
@@ -81,16 +86,18 @@ fn main() {
 }
 ```
 
+**A sound code doesn't make every fill safe, so ask first.** With 0, 10, 11, blocks of 4 and the fill 1, word 0 alone and words 0, 2 would both be stored as 0111, so both are refused. A message that needs no fill can be refused too, if its ending looks like fill. `is_safe_padding` returns true exactly if no two different messages, however long, are padded to the same string. That always holds for a fill that no word ends in, or in a prefix code where no word is all fill, such as JPEG's with the fill 1. Otherwise it can depend on the block size: for 0, 10, 11, the fill 1 is safe with blocks of 1 or 2, and with no others.
+
 The first of these failures that applies is given. The third is a `DecodeError`, and the others are a `PaddingError`. Each prints as a sentence.
 
 | Failure | From | Why |
 |-|-|-|
-| `:zero_block_size` | Both | The block size is 0. |
+| `:zero_block_size` | Asking, encoding, decoding | The block size is 0. |
 | `:partial_block(length)` | Decoding | The string isn't a whole number of blocks. |
 | `:unexpected_symbol(position)`, `:unexpected_end(position)` | Decoding | The string isn't a message and then less than a block of fill. This is what `code.decode` says of the same string. |
-| `:ambiguous_fill(first, second)` | Both | Two messages are padded to this string. These are the first two positions where one could end. |
+| `:ambiguous_fill(first, second)` | Encoding, decoding | Two messages are padded to this string. These are the first two positions where one could end. |
 
-**A sound code doesn't make every fill safe.** With 0, 10, 11, blocks of 4 and the fill 1, word 0 alone and words 0, 2 would both be stored as 0111. So `encode_padded` refuses both messages, and `decode_padded` refuses that string. A message that needs no fill can be refused too, if its ending looks like fill. The code's other messages still work. This never happens with a fill that no word ends in, or in a prefix code where no word is all fill, such as JPEG's.
+With an unsafe padding, just the strings with two readings are refused, and the messages that are padded to them. The others still work, whether or not you asked first.
 
 ## Room
 With an alphabet of k symbols, a word of n symbols takes 1/k^n of the room, and a sound code never takes more than all of it (the Kraft-McMillan inequality). A `Room` is what's left, as an exact `numerator` and `denominator`. If it `is_full()`, no word can be added. If it `is_overfull()`, no words of those lengths are sound. `max_new_words(length)` is an upper limit, since a word that fits the room can still clash with the others, so `check` the new table, or let `suggest` choose. If there's room, that number has about `length` digits, so limit a length that comes from outside.
@@ -125,7 +132,7 @@ A failure prints as a sentence if its type of symbol can be printed. Effort is c
 ## Speed
 A table of 100,000 short words is checked in about a second, and typical codes decode at 9 to 40 million symbols a second (bench/main.stet). A check's time can grow with the square of each word's length, so one repetitive word of 20,000 symbols takes 6 seconds, a random one of 100,000 can take 9, and 1,000 repetitive words of 1,000 symbols take 12. If you don't trust a table, limit its size first. Each symbol costs the decoder a step for each rival reading, and there are never more of those than the longest word has symbols.
 
-`decode_padded` takes about as long as `decode`, and a quick look at each fill symbol. A million JPEG words in blocks of 65,536 take under 0.2 seconds (bench/padding.stet). It copies its decoder once, so a message that stays in doubt to its end takes twice the memory and half as long again. `encode_padded` decodes its string to see that it has one reading, so it takes that long too. It builds the fill in memory, so limit a block size that comes from outside.
+`decode_padded` takes about as long as `decode`, and a quick look at each fill symbol. A million JPEG words in blocks of 65,536 take under 0.2 seconds (bench/padding.stet). It copies its decoder once, so a message that stays in doubt to its end takes twice the memory and half as long again. `encode_padded` decodes its string to see that it has one reading, so it takes that long too. It builds the fill in memory, so limit a block size that comes from outside. `is_safe_padding` takes no longer than about a check of the table, however large the block.
 
 `suggest` spends no effort on a full table, or on a length with too little room. With a limit of 0, a prefix code takes about twice as long to grow as the grown table takes to check: under a millisecond for 1,000 words over 256 symbols, and about a second after words of up to 5,000 symbols. The default effort is then enough for 1,000 new words of 10,000 symbols, or a million of 20. Other searches may have to check the table again for each string. With the default effort and a few hundred short words, the slowest requests that were found take under 4 seconds and 700 MB in an optimized build, with bytes as symbols (bench/suggest.stet). With short texts, they take up to 6 seconds and more memory. Time and memory can grow in proportion to the effort, and a step takes longer if the symbols are large.
 
@@ -145,7 +152,8 @@ The terms that the claims use are in src/terms.stet and src/proofs/padding.stet,
 **Padding**
 - A padded string is a whole number of blocks: the message's plain string, and then less than one block of fill. It decodes to that message.
 - `decode_padded` returns a message exactly if that message, and no other, is padded to the string. Otherwise it gives the first failure that applies. A `DecodeError` has plain decoding's reason and position, and `:ambiguous_fill` names two places where the message could end.
-- `encode_padded` only refuses a block size of 0, or a message whose padded string is another's too. If one of your words is all fill, that can be most messages.
+- `encode_padded` refuses a message exactly if the block size is 0, or its padded string is another's too.
+- If `is_safe_padding` returns true, no message is refused. If it returns false, some message is, though it may be too long to fit in memory. It fails exactly if the block size is 0.
 - With a block size of 1, the strings and words are those without padding.
 
 **The lookahead**
@@ -163,7 +171,7 @@ The terms that the claims use are in src/terms.stet and src/proofs/padding.stet,
 - A request is refused for its alphabet exactly if that's bad, and otherwise for its limit exactly if that's too low. Apart from those, a request for zero words succeeds.
 
 **Ending and panics**
-- `check`, `decode`, `decode_padded`, `push` and `finish` always end, and don't panic unless a count of symbols overflows. That takes a stream of 2^63 symbols, or two readings that stay rivals for 2^56.
+- `check`, `decode`, `decode_padded`, `is_safe_padding`, `push` and `finish` always end, and don't panic unless a count of symbols overflows. That takes a stream of 2^63 symbols, or two readings that stay rivals for 2^56.
 - `suggest`'s search always ends. It measures the room first, and that part is only tested to end.
 - No index, sum or conversion in the rest of the package's own code can fail either.
 
@@ -177,7 +185,7 @@ The terms that the claims use are in src/terms.stet and src/proofs/padding.stet,
 - The room is in lowest terms, and an alphabet is refused exactly if it's too small. That `room`, `max_new_words` and `suggest`'s measuring of the room end, and that the big numbers under them don't panic, is only tested too.
 - That the new words are the first fit in your alphabet's order, and that lookahead is spent only where it buys shorter words. For several words, that the length is the first with enough, and that `:none_fits` is right.
 - That `suggest` gives up no sooner than it should, and that the effort doesn't change the words. Which fault of an alphabet is named, and that a full table gets `:table_full` and no other does.
-- That an `:ambiguous_fill`'s positions are the first two, and that the two kinds of fill that are called safe above never get one.
+- That an `:ambiguous_fill`'s positions are the first two, and that the two kinds of fill that are said above to be always safe are.
 - Which of an ambiguity's readings comes `first`, what `from_texts` makes, and how results and errors are printed.
 
-In case a claim says the wrong thing, the verdict, the lookahead and the decoder are also compared with a model that keeps every reading. That covers all binary tables of up to three words of up to four symbols, small random tables, and tables of up to 400 words over as many as 256 symbols. Suggestions are compared with a model that tries every string, for those binary tables and for small random requests. Padding is compared with a model that pads every reading, for those tables and for random messages, whole or damaged. test/large_requests.sh runs the largest requests, test/large_blocks.sh pads long messages and large blocks, test/plain_release.sh releases the examples above in a new project, and slow/user_release.sh releases a program that has a claim and thirteen types of symbol.
+In case a claim says the wrong thing, the verdict, the lookahead and the decoder are also compared with a model that keeps every reading. That covers all binary tables of up to three words of up to four symbols, small random tables, and tables of up to 400 words over as many as 256 symbols. Suggestions are compared with a model that tries every string, for those binary tables and for small random requests. Padding is compared with a model that pads every reading, for those tables and for random messages, whole or damaged. Its safety is compared with a model that fills out every message, for those tables and small random ones. test/large_requests.sh runs the largest requests, test/large_blocks.sh pads long messages and large blocks, test/plain_release.sh releases the examples above in a new project, and slow/user_release.sh releases a program that has a claim and thirteen types of symbol.

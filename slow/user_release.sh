@@ -43,17 +43,21 @@ fn round_trip<T: Key + Copy + Owned>(code: codewords.Code<T>, fill: T) -> List<S
   codewords.decode_padded(code, codewords.encode_padded(code, [0, 0], padding), padding)
 }
 
+fn is_safe<T: Key + Copy + Owned>(code: codewords.Code<T>, fill: T) -> Bool {
+  codewords.is_safe_padding(code, codewords.Padding<T> { block_size: 2, fill })
+}
+
 fn show<T: Key + Copy + Owned>(a: T, b: T) {
   words: List<List<T>> = [[a], [a, b]]
   :sound(code) = codewords.check(words) else return
-  Console.print("{code.lookahead} {code.decode([a, a, b])} {codewords.room(words, 2)} {is_sound(words)} {grow(code, [a, b])} {round_trip(code, b)}")
+  Console.print("{code.lookahead} {code.decode([a, a, b])} {codewords.room(words, 2)} {is_sound(words)} {grow(code, [a, b])} {round_trip(code, b)} {is_safe(code, b)}")
 }
 
 // With only one symbol, a sound code has only one word.
 fn show_tallies() {
   words: List<List<()>> = [[(), ()]]
   :sound(code) = codewords.check(words) else return
-  Console.print("{code.lookahead} {code.decode(words[0])} {codewords.room(words, 1)} {is_sound(words)} {grow(code, [()])} {round_trip(code, ())}")
+  Console.print("{code.lookahead} {code.decode(words[0])} {codewords.room(words, 1)} {is_sound(words)} {grow(code, [()])} {round_trip(code, ())} {is_safe(code, ())}")
 }
 
 fn main() {
@@ -75,6 +79,6 @@ END
 
 stet release
 stet run src/main.stet > printed
-test "$(uniq printed)" = "1 symbol [0, 1] 1/4 true 3 true [0, 0]
-0 symbols [0] 0 true 0 true [0, 0]"
+test "$(uniq printed)" = "1 symbol [0, 1] 1/4 true 3 true [0, 0] false
+0 symbols [0] 0 true 0 true [0, 0] true"
 echo "user_release: passed"
