@@ -6,7 +6,7 @@ import ./kraft { Room }
 import ./lookahead { Lookahead, allowed_if_within, looser_allows }
 import ./mcmillan { safe_word_fits }
 import ./prefix { is_prefix_code, is_prefix_code_if_no_lookahead, prefix_code_needs_no_lookahead }
-import ./request { Request, SuggestError }
+import ./request { Request, SuggestError, default_effort }
 import ./terms { Message, are_rivals, begins_word, is_enough_lookahead, is_word, no_empty_word }
 import ./trie { Trie, root }
 import ./verdict { Code, check, check_within }
@@ -50,6 +50,18 @@ pub spec fn has_no_word_below<T: Key + Copy + Owned>(
   }
 }
 
+// Whether the effort is promised to be enough for words of this length, whatever the table.
+spec fn is_promised<T: Key + Copy + Owned>(
+  request: Request<T>,
+  limit: Lookahead,
+  length: Int,
+) -> Bool {
+  limit == :bounded(0)
+    and request.effort >= default_effort
+    and ((request.count <= 1000 and length <= 10_000)
+      or (request.count <= 1_000_000 and length <= 20))
+}
+
 // Whether a failure is given for a reason, and neither of the first two should have come before it.
 pub spec fn is_true_failure<T: Key + Copy + Owned>(
   code: Code<T>,
@@ -65,7 +77,10 @@ pub spec fn is_true_failure<T: Key + Copy + Owned>(
       is_good and not limit.allows(code.words) and present == code.lookahead
     :table_full | :none_fits =>
       is_searched and has_no_word_below(code, request, request.longest + 1)
-    :gave_up(length) => is_searched and has_no_word_below(code, request, length)
+    :gave_up(length) => is_searched
+      and has_no_word_below(code, request, length)
+      and length <= request.longest
+      and not is_promised(request, limit, length)
   }
 }
 
