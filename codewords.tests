@@ -226,10 +226,13 @@ test "a prefix code that's full after the beginning is settled with no effort" {
 
 test "a prefix code's search starts where there's room after the beginning" {
   words = comb(200).map(text => "1{text}")
-
-  // That's enough effort for one length, and not for two.
   request = asking(1, longest: trillion, beginning: "1", effort: 100_000)
   expect suggested(words.map(word => word[..]), request).0 == "1".repeat(201)
+
+  // With no effort, it gives up at the first length that it tries.
+  expect suggested(words.map(word => word[..]), Request { ..request, effort: 0 }) fails :gave_up(
+    201
+  )
 }
 
 test "a trillion words are given up on, at the first length with room" {

@@ -19,6 +19,10 @@ pub const steps_per_node = 60
 // What it takes to put a word in a prefix tree that's small, or has most of its nodes already.
 pub fn steps_per_word(size: Size) -> Int { steps_per_record + steps_per_lookup * size }
 
+// What it takes to give a prefix code a new word. There may be millions of them to copy, and to
+// check together at the end.
+pub fn steps_per_new_word(size: Size) -> Int { 5 * steps_per_word(size) }
+
 // Whether this is what's left of an earlier effort, after any number of steps.
 pub spec fn Effort.is_left_of(self, earlier: Effort) -> Bool {
   (@steps_left is none) == (earlier.steps_left is none)

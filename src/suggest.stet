@@ -1,14 +1,14 @@
 // Finds words that are safe to add to a sound code, by a first fit in dictionary order.
 
-import ./dictionary { Cursor, precedes, precedes_in_turn }
-import ./effort { Effort, OutOfEffort, steps_per_lookup, steps_per_node, steps_per_word }
+import ./dictionary { Cursor, distance_to_end, later_is_nearer_end, precedes, precedes_in_turn }
+import ./effort { Effort, OutOfEffort, steps_per_lookup, steps_per_new_word, steps_per_node }
 import ./kraft { Room }
 import ./lookahead { Lookahead, allowed_if_within, looser_allows }
 import ./mcmillan { safe_word_fits }
 import ./prefix { is_prefix_code, is_prefix_code_if_no_lookahead, prefix_code_needs_no_lookahead }
 import ./request { Request, SuggestError, default_effort }
 import ./terms { Message, are_rivals, begins_word, is_enough_lookahead, is_word, no_empty_word }
-import ./trie { Trie, root }
+import ./trie { Trie, overlap, root }
 import ./verdict { Code, check, check_within }
 
 part proofs/suggest
@@ -187,6 +187,11 @@ fn search_lengths<T: Key + Copy + Owned>(
   for length in max(shortest, 1)..request.longest + 1 {
     invariant has_no_word_below(code, request, length)
 
+    // A prefix code doesn't pay for the lengths that fall short. They're few, since the strings
+    // that there's room for at least double each time, and each longer word can only block one of
+    // them.
+    if limit == :bounded(0) { effort.steps_left = request.effort }
+
     {
       // Lookahead is only spent where it buys shorter words.
       if first_fit(code, request, length, code.lookahead, edit effort) is some(words) {
@@ -216,7 +221,7 @@ fn first_fit<T: Key + Copy + Owned>(
 ) -> List<List<T>>? fails OutOfEffort {
   proved require request.has_good_alphabet(code.words), code.lookahead.is_within(limit)
   proved require max(request.beginning.size, 1) <= length <= request.longest
-  proved require effort.steps_left is not none
+  proved require request.count > 0, effort.steps_left is not none
   claim effort.steps_left is not none
   claim if succeeds and result is some(words) {
     words.size == request.count
@@ -228,6 +233,12 @@ fn first_fit<T: Key + Copy + Owned>(
     every word: List<T> {
       if would_do(code, request, limit, word) { word.size != length }
     }
+  }
+
+  // A prefix code pays only for its new words, and not for the strings that its table rules out.
+  claim if fails and limit == :bounded(0) {
+    (old effort.steps_left else 0)
+      < steps_per_node * length + request.count * steps_per_new_word(length)
   }
 
   proof allowed_if_within(code.words, code.lookahead, limit)
@@ -249,17 +260,28 @@ fn first_fit<T: Key + Copy + Owned>(
     }
 
     invariant effort.steps_left is not none
-    decreases effort.steps_left else 0
+    invariant kept.size < request.count
+    invariant if limit == :bounded(0) {
+      (old effort.steps_left else 0) - (effort.steps_left else 0)
+        == steps_per_node * length + kept.size * steps_per_new_word(length)
+    }
+
+    decreases distance_to_end(request.alphabet, cursor.string)
 
     spec string = cursor.string
-    effort.spend(1)
-    clash = clash_size(code.trie, cursor.string, limit, edit effort)
+    clash = match limit {
+      :bounded(0) => overlap_size(code.trie, cursor.string)
+      :bounded(most) => clash_size(code.trie, cursor.string, most, edit effort)
+      :unbounded => none
+    }
+
     if clash is none and is_safe(code, kept, cursor.string, limit, edit effort) {
       kept.push(cursor.string)
       if kept.size == request.count { return kept }
     }
 
     if not cursor.skip(clash else length) { return none }
+    proof later_is_nearer_end(request.alphabet, string, cursor.string)
     prove every word in kept { precedes(request.alphabet, word, cursor.string) } by {
       if word != string {
         precedes_in_turn(request.alphabet, word, string, cursor.string)
@@ -268,34 +290,48 @@ fn first_fit<T: Key + Copy + Owned>(
   }
 }
 
+// In a prefix code, a string is safe unless it overlaps a word. Returns the size of that overlap.
+fn overlap_size<T: Key + Copy + Owned>(trie: Trie<T>, string: [T]) -> Size? {
+  proved require trie.words().size < Size.largest(), string.size > 0
+  claim if result is some(size) { rules_out(trie.words(), :bounded(0), string, size) }
+  claim if result is none {
+    every word in trie.words() { word.size == 0 or not overlap(word, string) }
+  }
+
+  var node = root
+  for at, symbol in string {
+    invariant trie.has_node(node) and trie.prefix(node) == string[..at]
+    invariant every size in 1..at + 1 { not is_word(trie.words(), string[..size]) }
+
+    node = try trie.child(node, symbol)
+    if trie.word_at(node) is not none {
+      proof overlap_is_unsafe(trie.words(), string, at + 1)
+      return at + 1
+    }
+  }
+
+  proof overlap_is_unsafe(trie.words(), string, string.size)
+  string.size
+}
+
 // If a string begins with a word, and then as much of another as the limit allows, a decoder
 // couldn't tell it from those two in time. Returns the size of that part, since no other string
 // that begins with it is safe either.
 fn clash_size<T: Key + Copy + Owned>(
   trie: Trie<T>,
   string: [T],
-  limit: Lookahead,
+  most: Size,
   edit effort: Effort,
 ) -> Size? fails OutOfEffort {
   proved require trie.words().size < Size.largest()
   claim effort.is_left_of(old effort)
   claim if succeeds and result is some(size) {
-    size <= string.size and every word: List<T> {
-      if string[..size].is_prefix_of(word) { not limit.allows(trie.words() + [word]) }
-    }
+    rules_out(trie.words(), :bounded(most), string, size)
   }
 
-  claim if succeeds and result is none and limit == :bounded(0) {
-    every size in 1..string.size + 1 { not is_word(trie.words(), string[..size]) }
-  }
-
-  :bounded(most) = limit else return none
   var node = root
   for at, symbol in string {
     invariant trie.has_node(node) and trie.prefix(node) == string[..at]
-    invariant if most == 0 {
-      every size in 1..at + 1 { not is_word(trie.words(), string[..size]) }
-    }
 
     effort.spend(steps_per_lookup)
     node = trie.child(node, symbol) else return none
@@ -305,7 +341,9 @@ fn clash_size<T: Key + Copy + Owned>(
       effort.spend(steps_per_lookup * matching)
       if matching == most {
         prove every word: List<T> {
-          if string[..end].is_prefix_of(word) { not limit.allows(trie.words() + [word]) }
+          if string[..end].is_prefix_of(word) {
+            not is_enough_lookahead(trie.words() + [word], most)
+          }
         } by {
           clash_is_unsafe(trie.words(), word, at + 1, most)
         }
@@ -332,22 +370,19 @@ fn is_safe<T: Key + Copy + Owned>(
   proved require word.size > 0, limit.allows(code.words + kept)
   proved require every other in kept { other.size == word.size and other != word }
   proved require if limit == :bounded(0) {
-    every size in 1..word.size + 1 { not is_word(code.words, word[..size]) }
+    every other in code.words { other.size == 0 or not overlap(other, word) }
   }
 
   claim effort.is_left_of(old effort)
   claim if succeeds { result == limit.allows(grown_words) }
+  claim if limit == :bounded(0) {
+    left = (old effort.steps_left else 0) - steps_per_new_word(word.size)
+    if fails { left < 0 } else { (effort.steps_left else left) == left }
+  }
 
-  // A prefix code needs no check. No word begins this one, and the kept words are as long as it.
+  // A prefix code needs no check. No word overlaps this one, and the kept words are as long as it.
   if limit == :bounded(0) {
-    prove if limit.allows(grown_words) { is_prefix_code(grown_words) } by {
-      is_prefix_code_if_no_lookahead(grown_words)
-    }
-
-    if code.trie.matching_size(word) == word.size { return false }
-
-    // There may be millions of these to copy, and to check together at the end.
-    effort.spend(5 * steps_per_word(word.size))
+    effort.spend(steps_per_new_word(word.size))
     proof is_prefix_code_if_no_lookahead(code.words + kept)
     proof prefix_code_needs_no_lookahead(grown_words)
     return true

@@ -83,3 +83,30 @@ proof fn none_between<T: Key + Copy + Owned>(
     }
   }
 }
+
+// A number that falls from each string to the next, which is why going through them ends.
+pub spec fn distance_to_end<T: Key + Copy + Owned>(alphabet: [T], string: [T]) -> Int {
+  claim result >= 0
+
+  last = string.last() else return 0
+  distance_to_end(alphabet, string[..string.size - 1]) * (alphabet.size + 1)
+    + alphabet.size
+    - place(alphabet, last)
+}
+
+pub proof fn later_is_nearer_end<T: Key + Copy + Owned>(alphabet: [T], a: [T], b: [T]) {
+  require precedes(alphabet, a, b)
+  decreases a.size
+  claim distance_to_end(alphabet, b) < distance_to_end(alphabet, a)
+
+  last = a.size - 1
+  if precedes_at(alphabet, a, b, last) {
+    prove a[..last] == b[..last]
+  } else {
+    prove every at in 0..last {
+      if precedes_at(alphabet, a, b, at) { precedes_at(alphabet, a[..last], b[..last], at) }
+    }
+
+    later_is_nearer_end(alphabet, a[..last], b[..last])
+  }
+}

@@ -1,6 +1,36 @@
 // Why the strings and lengths that a search skips have no safe word.
 part of suggest
 
+// Whether no word is safe that's as long as this string, and shares its first `size` symbols.
+spec fn rules_out<T: Key + Copy + Owned>(
+  words: [List<T>],
+  limit: Lookahead,
+  string: [T],
+  size: Int,
+) -> Bool {
+  0 <= size <= string.size and every word: List<T> {
+    if word.size == string.size and string[..size].is_prefix_of(word) {
+      not limit.allows(words + [word])
+    }
+  }
+}
+
+proof fn overlap_is_unsafe<T: Key + Copy + Owned>(words: [List<T>], string: [T], size: Int) {
+  require words.size < Size.largest(), 0 <= size <= string.size
+  require is_word(words, string[..size]) or (size == string.size and begins_word(words, string))
+  claim rules_out(words, :bounded(0), string, size)
+
+  prove every word: List<T> {
+    if word.size == string.size and string[..size].is_prefix_of(word) {
+      not Lookahead.bounded(0).allows(words + [word])
+    }
+  } by {
+    if Lookahead.bounded(0).allows(words + [word]) {
+      is_prefix_code_if_no_lookahead(words + [word])
+    }
+  }
+}
+
 // A word that begins with another, and then `most` symbols of a third, is their rival for too long.
 proof fn clash_is_unsafe<T: Key + Copy + Owned>(
   words: [List<T>],
