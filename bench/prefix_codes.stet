@@ -57,4 +57,9 @@ fn main() {
   zeros = "0".repeat(9988)
   long = List.filled_by(1050, number => "{zeros}{number.to_radix(2, 11)}00000000")
   time_request("1,050 long words", long, "01", 1000, 20_000, zeros)
+
+  // There's room for a word ten lengths before one is free, and each of those passes every stem.
+  stems = List.filled_by(1024, number => "{zeros[..5000]}{number.to_radix(2, 10)}")
+  deep = List.filled_by(1024, number => "{stems[0]}{number.to_radix(2, 10)}00")
+  time_request("ten lengths that fall short", stems[1..] + deep, "01", 1, 20_000, zeros[..5000])
 }

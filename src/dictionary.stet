@@ -28,21 +28,23 @@ internal fn Cursor.new(alphabet: [T], beginning: [T], length: Size) -> Cursor<T>
 }
 
 // Moves to the next string that differs from this one within its first `size` symbols. Returns
-// false if there's none.
-internal fn Cursor.skip(edit self, size: Size) -> Bool {
+// where they first differ, or none if there's no such string.
+internal fn Cursor.skip(edit self, size: Size) -> Size? {
   proved require size <= @string.size
   claim @alphabet == old @alphabet, @beginning == old @beginning, @string.size == old @string.size
-  claim if result { precedes(@alphabet, old @string, @string) }
+  claim if result is some(at) {
+    precedes(@alphabet, old @string, @string) and at < size and @string[..at] == (old @string)[..at]
+  }
 
   // It passes only the strings that share those symbols.
   claim every other: List<T> {
     if (old self).is_ahead(other) and other[..size] != (old @string)[..size] {
-      result and @is_ahead(other)
+      result is not none and @is_ahead(other)
     }
   }
 
   start = @beginning.size
-  if size <= start { return false }
+  if size <= start { return none }
   @choices.grow_to(size - start, 0)
   while @choices.pop() is some(choice) {
     invariant are_chosen(@alphabet, start, @choices, @string) and @string.size == old @string.size
@@ -64,7 +66,7 @@ internal fn Cursor.skip(edit self, size: Size) -> Bool {
         none_between(@alphabet, old @string, other, @string, at, size)
       }
 
-      return true
+      return at
     }
 
     @string[at] = @alphabet[0]
@@ -76,7 +78,7 @@ internal fn Cursor.skip(edit self, size: Size) -> Bool {
     none_after(@alphabet, old @string, other, start, size)
   }
 
-  false
+  none
 }
 
 // Whether this is one of the strings that it goes through.

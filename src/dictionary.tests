@@ -6,7 +6,7 @@ fn strings(alphabet: Str, beginning: Str, length: Size, size: Size) -> Text {
   var cursor = Cursor<Char>.new(symbols, beginning.char_list(), length), found = List<Text>()
   loop {
     found.push(cursor.string.map(symbol => "{symbol}").join(""))
-    if not cursor.skip(size) { return found.join(" ") }
+    if cursor.skip(size) is none { return found.join(" ") }
   }
 }
 
@@ -23,6 +23,7 @@ test strings {
 test "a skip starts the later symbols again" {
   bits = [0, 1]
   var cursor = Cursor<Int>.new(bits, [], 3)
-  expect cursor.skip(3) and cursor.skip(3) and cursor.skip(3) and cursor.string == [0, 1, 1]
-  expect cursor.skip(1) and cursor.string == [1, 0, 0]
+  expect cursor.skip(3) == 2 and cursor.skip(3) == 1 and cursor.skip(3) == 2
+  expect cursor.string == [0, 1, 1]
+  expect cursor.skip(1) == 0 and cursor.string == [1, 0, 0]
 }

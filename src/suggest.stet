@@ -246,6 +246,7 @@ fn first_fit<T: Key + Copy + Owned>(
   // This pays for the beginning, which the new words will share in the grown code.
   effort.spend(steps_per_node * length)
   var cursor = Cursor<T>.new(request.alphabet, request.beginning, length), kept = List<List<T>>()
+  var path = List<Size>()
   loop {
     invariant cursor.alphabet == request.alphabet and cursor.beginning == request.beginning
     invariant cursor.string.size == length and limit.allows(code.words + kept)
@@ -260,7 +261,7 @@ fn first_fit<T: Key + Copy + Owned>(
     }
 
     invariant effort.steps_left is not none
-    invariant kept.size < request.count
+    invariant kept.size < request.count and is_open_path(code.trie, cursor.string, path)
     invariant if limit == :bounded(0) {
       (old effort.steps_left else 0) - (effort.steps_left else 0)
         == steps_per_node * length + kept.size * steps_per_new_word(length)
@@ -270,7 +271,7 @@ fn first_fit<T: Key + Copy + Owned>(
 
     spec string = cursor.string
     clash = match limit {
-      :bounded(0) => overlap_size(code.trie, cursor.string)
+      :bounded(0) => overlap_size(code.trie, cursor.string, edit path)
       :bounded(most) => clash_size(code.trie, cursor.string, most, edit effort)
       :unbounded => none
     }
@@ -280,7 +281,8 @@ fn first_fit<T: Key + Copy + Owned>(
       if kept.size == request.count { return kept }
     }
 
-    if not cursor.skip(clash else length) { return none }
+    unchanged = try cursor.skip(clash else length)
+    path.truncate(unchanged)
     proof later_is_nearer_end(request.alphabet, string, cursor.string)
     prove every word in kept { precedes(request.alphabet, word, cursor.string) } by {
       if word != string {
@@ -291,23 +293,27 @@ fn first_fit<T: Key + Copy + Owned>(
 }
 
 // In a prefix code, a string is safe unless it overlaps a word. Returns the size of that overlap.
-fn overlap_size<T: Key + Copy + Owned>(trie: Trie<T>, string: [T]) -> Size? {
-  proved require trie.words().size < Size.largest(), string.size > 0
+// `path` keeps the nodes that it has followed, so that the next string can start where it differs.
+fn overlap_size<T: Key + Copy + Owned>(trie: Trie<T>, string: [T], edit path: List<Size>) -> Size? {
+  proved require trie.words().size < Size.largest(),
+    string.size > 0,
+    is_open_path(trie, string, path)
+  claim is_open_path(trie, string, path)
   claim if result is some(size) { rules_out(trie.words(), :bounded(0), string, size) }
   claim if result is none {
     every word in trie.words() { word.size == 0 or not overlap(word, string) }
   }
 
-  var node = root
-  for at, symbol in string {
-    invariant trie.has_node(node) and trie.prefix(node) == string[..at]
-    invariant every size in 1..at + 1 { not is_word(trie.words(), string[..size]) }
+  for at in path.size..string.size {
+    invariant path.size == at and is_open_path(trie, string, path)
 
-    node = try trie.child(node, symbol)
+    node = try trie.child(path.last() else root, string[at])
     if trie.word_at(node) is not none {
       proof overlap_is_unsafe(trie.words(), string, at + 1)
       return at + 1
     }
+
+    path.push(node)
   }
 
   proof overlap_is_unsafe(trie.words(), string, string.size)

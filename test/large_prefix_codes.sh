@@ -12,4 +12,5 @@ diff - "$folder/answers" <<'END'
 two serial numbers: 0000001 to 0999999
 a million serial numbers: 1000000 to 1999999
 1,050 long words: 000000000001 to 011111001111
+ten lengths that fall short: 000000000000000000001 to 000000000000000000001
 END

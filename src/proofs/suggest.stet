@@ -15,6 +15,16 @@ spec fn rules_out<T: Key + Copy + Owned>(
   }
 }
 
+// Whether these are the nodes that a string's first symbols lead to, and no word ends at any.
+spec fn is_open_path<T: Key + Copy + Owned>(trie: Trie<T>, string: [T], path: [Size]) -> Bool {
+  path.size <= string.size
+    and (every at, node in path {
+      trie.has_node(node) and trie.prefix(node) == string[..at + 1]
+    })
+    and (path.size == 0 or begins_word(trie.words(), string[..path.size]))
+    and every size in 1..path.size + 1 { not is_word(trie.words(), string[..size]) }
+}
+
 proof fn overlap_is_unsafe<T: Key + Copy + Owned>(words: [List<T>], string: [T], size: Int) {
   require words.size < Size.largest(), 0 <= size <= string.size
   require is_word(words, string[..size]) or (size == string.size and begins_word(words, string))
