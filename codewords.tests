@@ -248,6 +248,22 @@ test "a code of 250 bytes gets 1,000 words of two" {
   expect found.words[999] == [253, 231]
 }
 
+// The words 0, 01, 011 and so on.
+fn marked(size: Size) -> List<Text> { List.filled_by(size, ones => "0{"1".repeat(ones)}") }
+
+test "a code where 0 marks the start of each word gets the next of its series" {
+  size = each(17, 64)
+  texts = marked(size)
+  expect suggested(texts.map(text => text[..]), asking(1, each("01", "10"), 100))
+    == ("0{"1".repeat(size)}", :bounded(1))
+}
+
+test "the code 0, 01 gets 1,000 words" {
+  set_time_limit(120s)
+  words = List.filled_by(1000, number => "011{number.to_radix(2, 10)}")
+  expect suggested(["0", "01"], asking(1000, longest: 64)) == (words.join(" "), :bounded(1))
+}
+
 test "with lookahead, strings that clash are skipped, and a search of the rest gives up" {
   // After 0, 01, 011 and so on, the next word is the last of 2^40 strings that begin with 0.
   texts = List.filled_by(40, ones => "0{"1".repeat(ones)}")
