@@ -119,3 +119,27 @@ test "less effort gives the same answer, or gives up no later than its length" (
 
   expect answer(code, Request { ..request, effort }) == answer(code, request)
 }
+
+// Each word is a marker, and then a run of the one symbol that isn't a marker. The table has every
+// run below some length, so nearly all strings are unsafe, and far too many to check one by one.
+test "a code whose words begin at markers gets the strings that have a longer run" (seed: u64) {
+  set_time_limit(120s)
+  var rng = random.new(seed), alphabet = List.filled_by(256, symbol => Int(symbol))
+  rng.shuffle(edit alphabet)
+  alphabet.truncate(2 + rng.below(3))
+  other = alphabet[rng.below(alphabet.size)]
+  markers = alphabet.filter(symbol => symbol != other)
+  run = List.filled(2 + rng.below(64 / markers.size), other)
+  var words = markers.flat_map(marker => List.filled_by(run.size, size => [marker] + run[..size]))
+  rng.shuffle(edit words)
+  :sound(code) = codewords.check(words) else panic("a marker shows where each word begins")
+
+  count = Size(1 + rng.below(2) * rng.below(8))
+  var safe = markers.map(marker => [marker] + run)
+  while safe.size < count {
+    safe = safe.flat_map(stem => alphabet.map(symbol => stem + [symbol]))
+  }
+
+  found = codewords.suggest(code, Request { alphabet, count, longest: 100 })
+  expect found.words == safe[..count] and found.code.lookahead == :bounded(1)
+}
