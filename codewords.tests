@@ -266,13 +266,20 @@ test "the code 0, 01 gets 1,000 words" {
 
 test "with lookahead, strings that clash are skipped, and a search of the rest gives up" {
   // After 0, 01, 011 and so on, the next word is the last of 2^40 strings that begin with 0.
-  texts = List.filled_by(40, ones => "0{"1".repeat(ones)}")
+  texts = marked(40)
   words = texts.map(text => text[..])
   expect suggested(words, asking(1, longest: 64, beginning: "0"))
     == ("0{"1".repeat(40)}", :bounded(1))
 
-  // Those that begin with 1 have to be checked one by one.
-  expect suggested(words, asking(1, longest: 64, effort: 1_000_000)) fails :gave_up(40)
+  // Those that begin with 1 are skipped together, but with no limit each has to be checked.
+  expect suggested(
+    words,
+    asking(1, longest: 64, beginning: "1", effort: 1_000_000),
+  ) fails :none_fits
+  expect suggested(
+    words,
+    asking(1, longest: 64, limit: :unbounded, effort: 1_000_000),
+  ) fails :gave_up(40)
 }
 
 fn message_of(error: SuggestError<Char>) -> Text { "{error}" }

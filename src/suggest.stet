@@ -183,6 +183,8 @@ fn search_lengths<T: Key + Copy + Owned>(
   claim if fails error { is_true_failure(code, request, error) }
   claim terminates
 
+  present = continuations(code, code.lookahead)
+  looser = if limit != code.lookahead { continuations(code, limit) } else { Set<[T]>() }
   var effort = Effort { steps_left: request.effort }
   for length in max(shortest, 1)..request.longest + 1 {
     invariant has_no_word_below(code, request, length)
@@ -194,13 +196,13 @@ fn search_lengths<T: Key + Copy + Owned>(
 
     {
       // Lookahead is only spent where it buys shorter words.
-      if first_fit(code, request, length, code.lookahead, edit effort) is some(words) {
+      if first_fit(code, request, length, code.lookahead, present, edit effort) is some(words) {
         proof looser_allows(code.words + words, code.lookahead, limit)
         return words
       }
 
       if limit != code.lookahead
-          and first_fit(code, request, length, limit, edit effort) is some(words) {
+          and first_fit(code, request, length, limit, looser, edit effort) is some(words) {
         return words
       }
     } catch _ {
@@ -211,16 +213,43 @@ fn search_lengths<T: Key + Copy + Owned>(
   fail :none_fits
 }
 
+// Returns each way that a word goes on from a shorter one, for as many symbols as the limit allows.
+// A new word can't start like that, or a decoder couldn't tell in time whether it followed the
+// shorter word. This takes no effort, since it's done once, and is only part of a check's work.
+fn continuations<T: Key + Copy + Owned>(code: Code<T>, limit: Lookahead) -> Set<[T]> {
+  proved require code.lookahead.is_within(limit)
+  claim are_unsafe_starts(code.words, limit, result)
+
+  var found = Set<[T]>()
+  :bounded(most) = limit else return found
+  if code.lookahead == :bounded(0) { return found }  // No word begins another.
+  for at, word in code.words {
+    invariant are_unsafe_starts(code.words, limit, found)
+
+    for other in code.trie.overlapping_words(word) {
+      invariant are_unsafe_starts(code.words, limit, found)
+
+      if code.words[other].size < word.size + most { continue }
+      proof continuation_is_unsafe(code.words, at, other, most)
+      found.add(code.words[other][word.size..word.size + most])
+    }
+  }
+
+  found
+}
+
 // Keeps each string of this length that's safe with those kept so far, until there are enough.
 fn first_fit<T: Key + Copy + Owned>(
   code: Code<T>,
   request: Request<T>,
   length: Size,
   limit: Lookahead,
+  unsafe_starts: Set<[T]>,
   edit effort: Effort,
 ) -> List<List<T>>? fails OutOfEffort {
   proved require request.has_good_alphabet(code.words), code.lookahead.is_within(limit)
   proved require max(request.beginning.size, 1) <= length <= request.longest
+  proved require are_unsafe_starts(code.words, limit, unsafe_starts)
   proved require request.count > 0, effort.steps_left is not none
   claim effort.steps_left is not none
   claim if succeeds and result is some(words) {
@@ -272,7 +301,7 @@ fn first_fit<T: Key + Copy + Owned>(
     spec string = cursor.string
     clash = match limit {
       :bounded(0) => overlap_size(code.trie, cursor.string, edit path)
-      :bounded(most) => clash_size(code.trie, cursor.string, most, edit effort)
+      :bounded(most) => clash_size(code.trie, unsafe_starts, cursor.string, most, edit effort)
       :unbounded => none
     }
 
@@ -320,19 +349,26 @@ fn overlap_size<T: Key + Copy + Owned>(trie: Trie<T>, string: [T], edit path: Li
   string.size
 }
 
-// If a string begins with a word, and then as much of another as the limit allows, a decoder
-// couldn't tell it from those two in time. Returns the size of that part, since no other string
-// that begins with it is safe either.
+// A string clashes if it has an unsafe start, or begins with a word and then as much of another as
+// the limit allows, since a decoder couldn't tell it from those two in time. Returns the size of
+// that part, since no other string that begins with it is safe either.
 fn clash_size<T: Key + Copy + Owned>(
   trie: Trie<T>,
+  unsafe_starts: Set<[T]>,
   string: [T],
   most: Size,
   edit effort: Effort,
 ) -> Size? fails OutOfEffort {
+  proved require are_unsafe_starts(trie.words(), :bounded(most), unsafe_starts)
   proved require trie.words().size < Size.largest()
   claim effort.is_left_of(old effort)
   claim if succeeds and result is some(size) {
     rules_out(trie.words(), :bounded(most), string, size)
+  }
+
+  if most <= string.size and unsafe_starts.has(string[..most]) {
+    effort.spend(steps_per_lookup * most)
+    return most
   }
 
   var node = root

@@ -59,6 +59,49 @@ proof fn clash_is_unsafe<T: Key + Copy + Owned>(
   prove are_rivals(words + [added], rival.words, alone.words, most)
 }
 
+spec fn is_unsafe_start<T: Key + Copy + Owned>(
+  words: [List<T>],
+  limit: Lookahead,
+  start: [T],
+) -> Bool {
+  every word: List<T> {
+    if start.is_prefix_of(word) { not limit.allows(words + [word]) }
+  }
+}
+
+spec fn are_unsafe_starts<T: Key + Copy + Owned>(
+  words: [List<T>],
+  limit: Lookahead,
+  starts: Set<[T]>,
+) -> Bool {
+  every start in starts { is_unsafe_start(words, limit, start) }
+}
+
+// A word that starts as a longer word goes on makes the shorter one its rival for too long.
+proof fn continuation_is_unsafe<T: Key + Copy + Owned>(
+  words: [List<T>],
+  short: Size,
+  long: Size,
+  most: Size,
+) {
+  require words.size < Size.largest(), short < words.size, long < words.size, most > 0
+  require overlap(words[long], words[short]), words[short].size + most <= words[long].size
+  claim is_unsafe_start(
+    words,
+    :bounded(most),
+    words[long][words[short].size..words[short].size + most],
+  )
+
+  prove every added: List<T> {
+    if words[long][words[short].size..words[short].size + most].is_prefix_of(added) {
+      not is_enough_lookahead(words + [added], most)
+    }
+  } by {
+    (pair, alone) = (Message { words: [short, Size(words.size)] }, Message { words: [long] })
+    prove are_rivals(words + [added], pair.words, alone.words, most)
+  }
+}
+
 // Whether these are the endings that some of the words have after the beginning, each of them once.
 spec fn are_endings<T: Key + Copy + Owned>(
   words: [List<T>],
