@@ -19,6 +19,8 @@ None.
 13. With a block size of 1, I get the same strings and words as without padding.
 14. If I'm told that my padding is safe, no message is ever refused for its fill. If I'm told that it isn't, some message is.
 15. With an unsafe padding, just the strings with two readings are refused, and the messages that are padded to them. The others still work, whether or not I asked first.
+16. A prefix code with a limit of 0 never runs out of the default effort if its answer is at most 1,000 words of up to 10,000 symbols, or a million of up to 20.
+17. With the default effort, any request of a few hundred short words returns within about ten seconds.
 
 ## Other rules
 - The same table, in the same order, always gives the same ambiguous string, even if several are equally short.
@@ -31,8 +33,7 @@ None.
 - A request's failures come in this order: a bad alphabet, a limit below the present lookahead, a full table, no length that gives enough words. Zero words can only fail in the first two ways.
 - Of an alphabet's faults, being empty comes first, then its first repeat, then the first symbol that it lacks in the table, and then in the beginning.
 - A full table, and a length with too little room for my count, take no effort, so they're settled even with an effort of 0.
-- A prefix code with a limit of 0 is answered within seconds, and the default effort only runs out if its table or the new words have millions of symbols. With the default effort, any request of a few hundred short words returns within about ten.
+- Under its present lookahead, the code 0, 01, 011 and so on gets its next word within seconds and with the default effort, up to 64 words at least, however its symbols are named or ordered.
 - Effort is counted in steps and not in time, so a request gets the same answer on any machine.
 - Padding's failures come in this order: a block size of 0, a string that isn't whole blocks, a string that isn't a message and less than a block of fill, a string that two messages are padded to. The third has plain decoding's reason and position for the whole string, and the last has the first two positions where the message could end.
 - Padded decoding takes about as long as plain decoding, whatever the block size.
-- Asking whether a padding is safe takes no longer than about a check of the table, however large the block.

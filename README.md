@@ -134,7 +134,9 @@ A table of 100,000 short words is checked in about a second, and typical codes d
 
 `decode_padded` takes about as long as `decode`, and a quick look at each fill symbol. A million JPEG words in blocks of 65,536 take under 0.2 seconds (bench/padding.stet). It copies its decoder once, so a message that stays in doubt to its end takes twice the memory and half as long again. `encode_padded` decodes its string to see that it has one reading, so it takes that long too. It builds the fill in memory, so limit a block size that comes from outside. `is_safe_padding` takes no longer than about a check of the table, however large the block.
 
-`suggest` spends no effort on a full table, or on a length with too little room. With a limit of 0, a prefix code takes about twice as long to grow as the grown table takes to check: under a millisecond for 1,000 words over 256 symbols, and about a second after words of up to 5,000 symbols. The default effort is then enough for 1,000 new words of 10,000 symbols, or a million of 20. Other searches may have to check the table again for each string. With the default effort and a few hundred short words, the slowest requests that were found take under 4 seconds and 700 MB in an optimized build, with bytes as symbols (bench/suggest.stet). With short texts, they take up to 6 seconds and more memory. Time and memory can grow in proportion to the effort, and a step takes longer if the symbols are large.
+`suggest` spends no effort on a full table, or on a length with too little room. With a limit of 0, a prefix code takes about twice as long to grow as the grown table takes to check: under a millisecond for 1,000 words over 256 symbols, and about a second after words of up to 5,000 symbols. It spends effort only on the words that it returns, so the default is enough for 1,000 new words of 10,000 symbols, or a million of 20, whatever the table, alphabet and beginning (bench/prefix_codes.stet).
+
+Other searches may have to check the table again for each string. Under a lookahead limit, they skip many that would break it. So 0, 01 gets 1,000 words in about a second, and the first 64 words of 0, 01, 011 and so on get their next in milliseconds. With the default effort and a few hundred short words, the slowest requests that were found take under 4 seconds and 700 MB in an optimized build, with bytes as symbols (bench/suggest.stet). With short texts, they take up to 6 seconds and more memory, and with a beginning of thousands of symbols, up to 10. Time and memory can grow in proportion to the effort, and a step takes longer if the symbols are large. However low the effort, a request can take about as long as a check of the table, as well as measuring its room.
 
 ## What's proved
 The terms that the claims use are in src/terms.stet and src/proofs/padding.stet, and the rules that take several calls are in proved.stet.
@@ -167,7 +169,8 @@ The terms that the claims use are in src/terms.stet and src/proofs/padding.stet,
 **New words**
 - A grown code is sound and within your limit, and every old message decodes to the same word numbers. Its table is your words and then as many new ones as you asked for. Those are all one length, up to your `longest`, use only your `alphabet` and start with your `beginning`.
 - If you ask for one word and get it, no shorter word would meet your request.
-- If you ask for one word and get `:none_fits` or `:table_full`, no word would meet your request. After `:gave_up(length)`, no word shorter than that length would. That the search doesn't give up too soon is only tested, and so are these three answers when you ask for several words.
+- If you ask for one word and get `:none_fits` or `:table_full`, no word would meet your request. After `:gave_up(length)`, no word shorter than that length would. These three answers are only tested when you ask for several words.
+- With a limit of 0 and the default effort or more, a request for up to 1,000 words never gives up at a length of 10,000 or less, nor one for up to a million at 20 or less. For several words, that it doesn't pass over the right length on its way is only tested.
 - A request is refused for its alphabet exactly if that's bad, and otherwise for its limit exactly if that's too low. Apart from those, a request for zero words succeeds.
 
 **Ending and panics**
@@ -184,8 +187,8 @@ The terms that the claims use are in src/terms.stet and src/proofs/padding.stet,
 ## What's only tested
 - The room is in lowest terms, and an alphabet is refused exactly if it's too small. That `room`, `max_new_words` and `suggest`'s measuring of the room end, and that the big numbers under them don't panic, is only tested too.
 - That the new words are the first fit in your alphabet's order, and that lookahead is spent only where it buys shorter words. For several words, that the length is the first with enough, and that `:none_fits` is right.
-- That `suggest` gives up no sooner than it should, and that the effort doesn't change the words. Which fault of an alphabet is named, and that a full table gets `:table_full` and no other does.
+- That a search with any other limit gives up no sooner than it should, and that the effort doesn't change the words. Which fault of an alphabet is named, and that a full table gets `:table_full` and no other does.
 - That an `:ambiguous_fill`'s positions are the first two, and that the two kinds of fill that are said above to be always safe are.
 - Which of an ambiguity's readings comes `first`, what `from_texts` makes, and how results and errors are printed.
 
-In case a claim says the wrong thing, the verdict, the lookahead and the decoder are also compared with a model that keeps every reading. That covers all binary tables of up to three words of up to four symbols, small random tables, and tables of up to 400 words over as many as 256 symbols. Suggestions are compared with a model that tries every string, for those binary tables and for small random requests. Padding is compared with a model that pads every reading, for those tables and for random messages, whole or damaged. Its safety is compared with a model that fills out every message, for those tables and small random ones. test/large_requests.sh runs the largest requests, test/large_blocks.sh pads long messages and large blocks, test/plain_release.sh releases the examples above in a new project, and slow/user_release.sh releases a program that has a claim and thirteen types of symbol.
+In case a claim says the wrong thing, the verdict, the lookahead and the decoder are also compared with a model that keeps every reading. That covers all binary tables of up to three words of up to four symbols, small random tables, and tables of up to 400 words over as many as 256 symbols. Suggestions are compared with a model that tries every string, for those binary tables and for small random requests, and with the known answers for codes like 0, 01, 011. Padding is compared with a model that pads every reading, for those tables and for random messages, whole or damaged. Its safety is compared with a model that fills out every message, for those tables and small random ones. test/large_requests.sh and test/large_prefix_codes.sh run the largest requests, test/large_blocks.sh pads long messages and large blocks, test/plain_release.sh releases the examples above in a new project, and slow/user_release.sh releases a program that has a claim and thirteen types of symbol.
