@@ -134,7 +134,9 @@ A table of 100,000 short words is checked in about a second, and typical codes d
 
 `decode_padded` takes about as long as `decode`, and a quick look at each fill symbol. A million JPEG words in blocks of 65,536 take under 0.2 seconds (bench/padding.stet). It copies its decoder once, so a message that stays in doubt to its end takes twice the memory and half as long again. `encode_padded` decodes its string to see that it has one reading, so it takes that long too. It builds the fill in memory, so limit a block size that comes from outside. `is_safe_padding` takes no longer than about a check of the table, however large the block.
 
-`suggest` spends no effort on a full table, or on a length with too little room. With a limit of 0, a prefix code takes about twice as long to grow as the grown table takes to check: under a millisecond for 1,000 words over 256 symbols, and about a second after words of up to 5,000 symbols. It spends effort only on the words that it returns, so the default is enough for 1,000 new words of 10,000 symbols, or a million of 20, whatever the table, alphabet and beginning (bench/prefix_codes.stet).
+**`room` can be slow for very long words.** Its time can grow with the square of the longest word's length, and with the alphabet's size. Twenty words of up to 300,000 symbols take up to 5 seconds for an alphabet of 256, and 20 to 25 for one of 1,114,112. `suggest` pays the same cost before it searches, and with a limit of 0 it can pay it twice. No effort limits that, so if you don't trust a table, limit its words' lengths first.
+
+`suggest` spends no effort on a full table, or on a length with too little room. Once the room is measured, a prefix code with a limit of 0 takes up to about twice as long to grow as the grown table takes to check: under a millisecond for 1,000 words over 256 symbols, and about a second after words of up to 5,000 symbols. It spends effort only on the words that it returns, so the default is enough for 1,000 new words of 10,000 symbols, or a million of 20, whatever the table, alphabet and beginning (bench/prefix_codes.stet).
 
 Other searches may have to check the table again for each string. Under a lookahead limit, they skip many that would break it. So 0, 01 gets 1,000 words in about a second, and the first 64 words of 0, 01, 011 and so on get their next in milliseconds. With the default effort and a few hundred short words, the slowest requests that were found take under 4 seconds and 700 MB in an optimized build, with bytes as symbols (bench/suggest.stet). With short texts, they take up to 6 seconds and more memory, and with a beginning of thousands of symbols, up to 10. Time and memory can grow in proportion to the effort, and a step takes longer if the symbols are large. However low the effort, a request can take about as long as a check of the table, as well as measuring its room.
 

@@ -49,6 +49,7 @@ pub fn check<T: Key + Copy + Owned>(words: [List<T>]) -> Verdict<T> {
 
 // Returns how much room a table leaves for more words. `alphabet_size` counts all the symbols that
 // words could be made of, including any that the table doesn't use. The table needn't be sound.
+// Its time can grow with the square of the longest word's length.
 pub fn room<T: Key + Copy + Owned>(words: [List<T>], alphabet_size: Int) -> Room
     fails AlphabetTooSmall {
   claim if succeeds {
@@ -59,7 +60,8 @@ pub fn room<T: Key + Copy + Owned>(words: [List<T>], alphabet_size: Int) -> Room
 }
 
 // Returns new words that are safe to add to a code together, and the code with them added. They're
-// the first fit in dictionary order, at the shortest length that has enough.
+// the first fit in dictionary order, at the shortest length that has enough. It measures the room
+// first, which is slow for very long words, and which the effort doesn't limit.
 pub fn suggest<T: Key + Copy + Owned>(code: Code<T>, request: Request<T>) -> Suggestion<T>
     fails SuggestError<T> {
   claim if succeeds { result.answers(code, request) }
