@@ -100,13 +100,5 @@ pub proof fn later_is_nearer_end<T: Key + Copy + Owned>(alphabet: [T], a: [T], b
   claim distance_to_end(alphabet, b) < distance_to_end(alphabet, a)
 
   last = a.size - 1
-  if precedes_at(alphabet, a, b, last) {
-    prove a[..last] == b[..last]
-  } else {
-    prove every at in 0..last {
-      if precedes_at(alphabet, a, b, at) { precedes_at(alphabet, a[..last], b[..last], at) }
-    }
-
-    later_is_nearer_end(alphabet, a[..last], b[..last])
-  }
+  if not precedes_at(alphabet, a, b, last) { later_is_nearer_end(alphabet, a[..last], b[..last]) }
 }

@@ -118,5 +118,7 @@ pub proof fn no_tie_if_sound<T: Key + Copy + Owned>(words: [List<T>], outcome: O
   if not outcome.can_retrace(words, tie) { return }
   (leader, trailer) = readings_of(words, outcome, tie.rivalry)
   spelling_after_push(words, trailer.words, tie.word)
+
+  // These begin with different words, and yet would spell the same string.
   only_reading(words, leader.words, trailer.words + [tie.word])
 }

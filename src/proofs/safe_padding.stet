@@ -60,12 +60,9 @@ proof fn messages_differ_by_more<T: Key + Copy + Owned>(
   claim a == b
 
   if a.size > 0 and b.size > 0 and a[0] == b[0] {
-    drops_common_start(padding, words[a[0]], spelling(words, a[1..]), spelling(words, b[1..]))
     messages_differ_by_more(words, outcome, padding, a[1..], b[1..])
   } else if a.size > 0 {
     readings_differ_by_more(words, outcome, padding, a[0], a[1..], b)
-  } else if b.size > 0 {
-    readings_differ_by_more(words, outcome, padding, b[0], b[1..], a)
   }
 }
 
@@ -92,24 +89,11 @@ proof fn readings_differ_by_more<T: Key + Copy + Owned>(
   if not padding.differ_by_fill(leftover + ahead, spelling(words, trailer)) { return }
   (word, rest) = (words[trailer[0]], trailer[1..])
   to = link_for(words, outcome, id, trailer[0]).to
-  next = outcome.rivalries[to].leftover
   if word.size > leftover.size {
-    drops_common_start(padding, leftover, ahead, next + spelling(words, rest))
     readings_differ_by_more(words, outcome, padding, to, rest, leader)
   } else {
-    drops_common_start(padding, word, next + ahead, spelling(words, rest))
     readings_differ_by_more(words, outcome, padding, to, leader, rest)
   }
-}
-
-proof fn drops_common_start<T: Key + Copy + Owned>(
-  padding: Padding<T>,
-  start: [T],
-  a: [T],
-  b: [T],
-) {
-  require padding.differ_by_fill(start + a, start + b)
-  claim padding.differ_by_fill(a, b)
 }
 
 // As many copies of the leader as a block has symbols are whole blocks. With the trailer in place
@@ -131,11 +115,8 @@ proof fn fill_apart_is_unsafe<T: Key + Copy + Owned>(
   spelling_splits(words, long.words, start.size)
   spelling_splits(words, short.words, start.size)
   symbols = spelling(words, long.words)
-  prove symbols.size == padding.block_size * spelling(words, leader).size
-  prove padding.is_whole_blocks(symbols)
   prove padding.added_to(symbols) == symbols
   prove padding.pads(words, short.words, symbols)
-  prove padding.shares_string(words, long.words)
 }
 
 spec fn repeated<T: Key + Copy + Owned>(words: [List<T>], message: [Size], count: Int) -> [Size] {
