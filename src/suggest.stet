@@ -189,9 +189,8 @@ fn search_lengths<T: Key + Copy + Owned>(
   for length in max(shortest, 1)..request.longest + 1 {
     invariant has_no_word_below(code, request, length)
 
-    // A prefix code doesn't pay for the lengths that fall short. They're few, since the strings
-    // that there's room for at least double each time, and each longer word can only block one of
-    // them.
+    // A prefix code doesn't pay for the lengths that fall short. They're few, since each has room
+    // for at least twice as many strings as the last, and a longer word can only block one of them.
     if limit == :bounded(0) { effort.steps_left = request.effort }
 
     {
