@@ -171,7 +171,7 @@ The terms that the claims use are in src/terms.stet and src/proofs/padding.stet,
 **New words**
 - A grown code is sound and within your limit, and every old message decodes to the same word numbers. Its table is your words and then as many new ones as you asked for. Those are all one length, up to your `longest`, use only your `alphabet` and start with your `beginning`.
 - If you ask for one word and get it, no shorter word would meet your request.
-- If you ask for one word and get `:none_fits` or `:table_full`, no word would meet your request. After `:gave_up(length)`, no word shorter than that length would. These three answers are only tested when you ask for several words.
+- If you ask for one word and get `:none_fits` or `:table_full`, no word would meet your request. After `:gave_up(length)`, no word shorter than that length would. For several words, these three answers are only tested.
 - With a limit of 0 and the default effort or more, a request for up to 1,000 words never gives up at a length of 10,000 or less, nor one for up to a million at 20 or less. For several words, that it doesn't pass over the right length on its way is only tested.
 - A request is refused for its alphabet exactly if that's bad, and otherwise for its limit exactly if that's too low. Apart from those, a request for zero words succeeds.
 
@@ -189,8 +189,8 @@ The terms that the claims use are in src/terms.stet and src/proofs/padding.stet,
 ## What's only tested
 - The room is in lowest terms, and an alphabet is refused exactly if it's too small. That `room`, `max_new_words` and `suggest`'s measuring of the room end, and that the big numbers under them don't panic, is only tested too.
 - That the new words are the first fit in your alphabet's order, and that lookahead is spent only where it buys shorter words. For several words, that the length is the first with enough, and that `:none_fits` is right.
-- That a search with any other limit gives up no sooner than it should, and that the effort doesn't change the words. Which fault of an alphabet is named, and that a full table gets `:table_full` and no other does.
-- That an `:ambiguous_fill`'s positions are the first two, and that the two kinds of fill that are said above to be always safe are.
+- That `suggest` gives up no sooner than it should, beyond what's proved above for a limit of 0, and that the effort doesn't change the words. Which fault of an alphabet is named, and that a full table gets `:table_full` and no other does.
+- That an `:ambiguous_fill`'s positions are the first two, and that the two kinds of fill that are named under Padding are always safe.
 - Which of an ambiguity's readings comes `first`, what `from_texts` makes, and how results and errors are printed.
 
 In case a claim says the wrong thing, the verdict, the lookahead and the decoder are also compared with a model that keeps every reading. That covers all binary tables of up to three words of up to four symbols, small random tables, and tables of up to 400 words over as many as 256 symbols. Suggestions are compared with a model that tries every string, for those binary tables and for small random requests, and with the known answers for codes like 0, 01, 011. Padding is compared with a model that pads every reading, for those tables and for random messages, whole or damaged. Its safety is compared with a model that fills out every message, for those tables and small random ones. test/large_requests.sh and test/large_prefix_codes.sh run the largest requests, test/large_blocks.sh pads long messages and large blocks, test/plain_release.sh releases the examples above in a new project, and slow/user_release.sh releases a program that has a claim and thirteen types of symbol.
