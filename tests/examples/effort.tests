@@ -1,6 +1,31 @@
 // What a search for new words settles without effort, what it skips, and where it gives up.
-import codewords { Request, default_effort }
+import codewords { Lookahead, Request, default_effort }
 import ./helpers { asking, comb, marked, suggested, trillion }
+
+const ends_in_zero: [Text] = ["000", "010", "100", "110"]
+
+fn one_word_with_effort(texts: [Text], limit: Lookahead?, effort: Size) -> (Text, Lookahead) {
+  suggested(texts, asking(1, limit: limit, effort: effort))
+}
+
+// Each search gives up at an exact effort, which a change to any price would move.
+test one_word_with_effort {
+  ends_in_zero, none, default_effort => ("001", :bounded(0))
+  ends_in_zero, none, 59             => fails :gave_up(1)
+  ends_in_zero, none, 60             => fails :gave_up(2)
+  ends_in_zero, none, 119            => fails :gave_up(2)
+  ends_in_zero, none, 120            => fails :gave_up(3)
+  ends_in_zero, none, 324            => fails :gave_up(3)
+  ends_in_zero, none, 325            => ("001", :bounded(0))
+  ends_in_zero, :bounded(1), 3707    => fails :gave_up(3)
+  ends_in_zero, :bounded(1), 3708    => ("001", :bounded(0))
+  ends_in_zero, :unbounded, 1079     => fails :gave_up(1)
+  ends_in_zero, :unbounded, 1080     => ("1", :unbounded)
+  ["0", "01"], none, 1054            => fails :gave_up(3)
+  ["0", "01"], none, 1055            => ("011", :bounded(1))
+  ["0", "01"], :unbounded, 1715      => fails :gave_up(2)
+  ["0", "01"], :unbounded, 1716      => ("11", :unbounded)
+}
 
 test "a full table, or too little room, is settled with no effort" {
   effort = each(0, default_effort)

@@ -1,6 +1,6 @@
 // How messages are padded and unpadded, and which paddings are safe.
 import codewords { Padding, decode_padded, encode_padded, is_safe_padding }
-import ./helpers { code_of, jpeg, text_of, trillion }
+import ./helpers { asking, code_of, jpeg, suggested, text_of, trillion }
 
 fn unpadded(texts: [Text], block_size: Size, fill: Char, string: Str) -> List<Size> {
   decode_padded(code_of(texts), string.char_list(), Padding { block_size, fill })
@@ -92,6 +92,7 @@ test is_called_safe {
   ["0", "10", "11"], 0, '1'        => fails :zero_block_size
   ["0", "10", "11"], 0, 'x'        => fails :zero_block_size
   jpeg, 8, '1'                     => true
+  jpeg, 16, '1'                    => true
   jpeg, trillion, '1'              => true
   jpeg, Size.largest(), '1'        => true
   jpeg, 2, '0'                     => true
@@ -108,6 +109,18 @@ test is_called_safe {
 
 test "a fill that the table lacks is safe" {
   expect is_called_safe(["0", "10", "11"], each(1, 2, 3, 8, trillion), 'x')
+}
+
+test "a new word can make a safe padding unsafe" {
+  (word, _) = suggested(jpeg, asking(1, longest: 16))
+  expect word == "1".repeat(9)
+  grown = jpeg + [word]
+  expect is_called_safe(grown, each(8, 9), '1')
+  expect not is_called_safe(grown, each(10, 16), '1')
+
+  string = "00{"1".repeat(14)}"
+  expect unpadded(grown, 8, '1', string) == [0, 12]
+  expect unpadded(grown, 16, '1', string) fails :ambiguous_fill(2, 11)
 }
 
 fn refusal_of(block_size: Size, string: Str) -> Text {

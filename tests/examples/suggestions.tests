@@ -33,6 +33,23 @@ test "a beginning may take more lookahead" {
     == ("ya'", :bounded(2))
 }
 
+test "a looser limit can give an earlier word of the same length" {
+  texts: List<Text> = ["a", "abc"]
+  request = asking(1, "bca", 4, "bc")
+  expect suggested(texts, request) fails :none_fits
+  expect suggested(texts, Request { ..request, lookahead_limit: :bounded(2) }) fails :none_fits
+  expect suggested(texts, Request { ..request, lookahead_limit: :bounded(3) })
+    == ("bcc", :bounded(3))
+  expect suggested(texts, Request { ..request, lookahead_limit: :unbounded })
+    == ("bcb", :bounded(4))
+}
+
+test "whether several words fit can depend on the alphabet's order" {
+  expect suggested(["100", "110"], asking(3, "01", 2, limit: :unbounded)) fails :none_fits
+  expect suggested(["100", "110"], asking(3, "10", 2, limit: :unbounded))
+    == ("11 10 00", :unbounded)
+}
+
 test "a new word may be the beginning itself" {
   request = asking(1, "achs", beginning: "sh", limit: :bounded(1))
   expect suggested(["a", "s", "ch"], request) == ("sh", :bounded(1))
