@@ -2,14 +2,8 @@
 # Adds the package to a new project, and releases a program that uses many kinds of symbol. Its
 # claim has the package's proved again for each kind, which takes minutes. Run it from the project's
 # folder.
-set -eu
-package=$PWD
-project=$(mktemp -d)
-trap 'rm -rf "$project"' EXIT
-cd "$project"
-stet new user tool empty
-cd user
-stet add "$package" local/codewords
+. test/helpers.sh
+enter_user_project
 
 cat > src/main.stet <<'END'
 import local/codewords

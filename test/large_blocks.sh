@@ -2,12 +2,8 @@
 # Pads and unpads long messages and large blocks in a built program, and asks whether large tables
 # can be padded safely. Together they take about 10 seconds, and would take hours if each place
 # where the fill could begin were decoded afresh.
-set -eu
-folder=$(mktemp -d)
-trap 'rm -rf "$folder"' EXIT
-stet build bench/padding.stet -o "$folder/padding"
-timeout 120 "$folder/padding" > "$folder/answers"
-diff - "$folder/answers" <<'END'
+. test/helpers.sh
+expect_answers bench/padding.stet 120 <<'END'
 a million words: 3014656 symbols, decodes true
 ten million words: 30015488 symbols, decodes true
 a block that's nearly all fill: 100000000 symbols, decodes true

@@ -1,12 +1,8 @@
 #!/bin/sh
 # Runs the largest requests that a prefix code is promised through a built program. Together they
-# take about 30 seconds, and the time limit leaves room for a slow, busy machine.
-set -eu
-folder=$(mktemp -d)
-trap 'rm -rf "$folder"' EXIT
-stet build bench/prefix_codes.stet -o "$folder/prefix_codes"
-timeout 240 "$folder/prefix_codes" > "$folder/answers"
-diff - "$folder/answers" <<'END'
+# take about 30 seconds.
+. test/helpers.sh
+expect_answers bench/prefix_codes.stet 240 <<'END'
 50,000 barcodes: AAAAAAAAAAC to CAAAACCGATT
 200,000 random barcodes: AAAAAAAAAAA to CAAAAAGTTTG
 two serial numbers: 0000001 to 0999999

@@ -1,12 +1,8 @@
 #!/bin/sh
 # Runs the largest requests through a built program. Each has to get the same answer on any machine.
-# Together they take about 15 seconds, and the time limit leaves room for a slow, busy machine.
-set -eu
-folder=$(mktemp -d)
-trap 'rm -rf "$folder"' EXIT
-stet build bench/suggest.stet -o "$folder/suggest"
-timeout 120 "$folder/suggest" > "$folder/answers"
-diff - "$folder/answers" <<'END'
+# Together they take about 15 seconds.
+. test/helpers.sh
+expect_answers bench/suggest.stet 120 <<'END'
 1,000 words after 250 bytes: length 2
 1,000 long words after 250 bytes: length 10002
 1,000 words after 5,000 long ones: length 5010

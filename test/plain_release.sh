@@ -1,14 +1,8 @@
 #!/bin/sh
 # Releases README.md's examples in a new project. A program that makes no claims mustn't have to
 # prove any of the package's, since a proof that's made again for its own symbols can fail.
-set -eu
-package=$PWD
-project=$(mktemp -d)
-trap 'rm -rf "$project"' EXIT
-cd "$project"
-stet new user tool empty
-cd user
-stet add "$package" local/codewords
+. test/helpers.sh
+enter_user_project
 
 release_example() {
   awk -v wanted="$1" '/^```/ { fences++; next } fences == 2 * wanted - 1' "$package/README.md" > src/main.stet
