@@ -1,6 +1,6 @@
 // A limit on how much work a search may do. It counts steps and not time, so that a search stops at
 // the same point on any machine. The prices keep a step to a few nanoseconds, whichever kind of
-// work a request is mostly made of. bench/suggest.stet times each kind.
+// work a request is mostly made of. bench/ times each kind.
 
 // The steps that are left, or none if there's no limit.
 pub data Effort { steps_left: Size? }

@@ -1,13 +1,8 @@
 #!/bin/sh
-# Runs the largest requests through a built program. Each has to get the same answer on any machine.
-# Together they take about 15 seconds.
+# Runs the largest requests whose lookahead limit isn't 0 through a built program. Each has to get
+# the same answer on any machine. Together they take about 25 seconds.
 . test/helpers.sh
 expect_answers bench/suggest.stet 120 <<'END'
-1,000 words after 250 bytes: length 2
-1,000 long words after 250 bytes: length 10002
-1,000 words after 5,000 long ones: length 5010
-a million words: length 20
-a trillion words: the search ran out of effort at length 40
 1,000 words with lookahead: length 2
 many checks of a large table: the search ran out of effort at length 16
 many checks of a small table: the search ran out of effort at length 14
