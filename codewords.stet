@@ -92,7 +92,7 @@ pub fn is_safe_padding<T: Key + Copy + Owned>(code: Code<T>, padding: Padding<T>
     succeeds and result == padding.is_safe_for(code.words)
   }
 
-  padded.is_safe(code, padding)
+  padded.is_safe_padding(code, padding)
 }
 
 // Returns a message's string, and then the fewest fill symbols that make whole blocks. It fails if

@@ -141,7 +141,11 @@ proof fn parts_of_messages<T: Key + Copy + Owned>(
     == parts_taken(words[..limit - 1], radix, depth) + radix.power(depth - words[word].size)
 }
 
-spec fn is_spelled<T: Key + Copy + Owned>(words: [List<T>], list: [Message], string: [T]) -> Bool {
+spec fn is_spelled_by_one_of<T: Key + Copy + Owned>(
+  words: [List<T>],
+  list: [Message],
+  string: [T],
+) -> Bool {
   any message in list {
     is_message(words, message.words) and spelling(words, message.words) == string
   }
@@ -162,7 +166,7 @@ spec fn covered<T: Key + Copy + Owned>(
   decreases (depth, limit)
 
   if depth == 0 or limit == 0 {
-    return if is_spelled(words, list, stem) { alphabet.size.power(depth) } else { 0 }
+    return if is_spelled_by_one_of(words, list, stem) { alphabet.size.power(depth) } else { 0 }
   }
 
   covered(words, alphabet, list, stem, depth, limit - 1)
@@ -200,7 +204,7 @@ proof fn covers_one_more<T: Key + Copy + Owned>(
   limit: Int,
 ) {
   require depth >= 0, 0 <= limit <= alphabet.size, is_message(words, added.words)
-  require not is_spelled(words, list, spelling(words, added.words)),
+  require not is_spelled_by_one_of(words, list, spelling(words, added.words)),
     is_over(alphabet, spelling(words, added.words))
   decreases (depth, limit)
   claim covered(words, alphabet, list + [added], stem, depth, limit)

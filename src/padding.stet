@@ -35,7 +35,7 @@ PaddingError is Shown {
 // Two messages are padded alike only if one's string is the other's and then less than a block of
 // fill. Any such pair is enough, since the same words can be put before both to make the longer one
 // whole blocks. What one reading can have beyond another is a leftover, so only those are tried.
-pub fn is_safe<T: Key + Copy + Owned>(code: Code<T>, padding: Padding<T>) -> Bool
+pub fn is_safe_padding<T: Key + Copy + Owned>(code: Code<T>, padding: Padding<T>) -> Bool
     fails PaddingError {
   claim if padding.block_size == 0 {
     fails :zero_block_size

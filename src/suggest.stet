@@ -304,7 +304,7 @@ fn first_fit<T: Key + Copy + Owned>(
       :unbounded => none
     }
 
-    if clash is none and is_safe(code, kept, cursor.string, limit, edit effort) {
+    if clash is none and can_add(code, kept, cursor.string, limit, edit effort) {
       kept.push(cursor.string)
       if kept.size == request.count { return kept }
     }
@@ -399,7 +399,7 @@ fn clash_size<T: Key + Copy + Owned>(
 
 // Returns whether the code is still sound and within the limit, with the kept words and this one,
 // which has no clash.
-fn is_safe<T: Key + Copy + Owned>(
+fn can_add<T: Key + Copy + Owned>(
   code: Code<T>,
   kept: [List<T>],
   word: List<T>,

@@ -106,7 +106,7 @@ pub fn settled_words(readings: [Reading]) -> List<Size> {
 }
 
 // Whether a table is sound, and needs no more than this lookahead. None is no limit.
-pub fn is_safe(words: [Word], limit: Int?) -> Bool {
+pub fn is_sound_within(words: [Word], limit: Int?) -> Bool {
   if shortest_ambiguous_size(words) is not none { return false }
   most = limit else return true
   lookahead(words) is some(needed) and needed <= most
@@ -132,7 +132,7 @@ pub fn new_words(
     for most in [lookahead(words), limit] {
       var kept = List<Word>()
       for string in strings(alphabet, length) {
-        if string.starts_with(beginning) and is_safe(words + kept + [string], most) {
+        if string.starts_with(beginning) and is_sound_within(words + kept + [string], most) {
           kept.push(string)
         }
 

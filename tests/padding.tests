@@ -3,8 +3,9 @@ import random
 import ./model { Symbol }
 import ./tables
 
-// Whether README.md promises that this fill can always be told from a message.
-fn is_safe_fill(code: Code<Symbol>, fill: Symbol) -> Bool {
+// Whether this is one of the two kinds of fill that README.md says are safe with any block size.
+// Others can be safe too.
+fn is_fill_promised_safe(code: Code<Symbol>, fill: Symbol) -> Bool {
   if code.words.all(word => word.last() != fill) { return true }
   code.lookahead == :bounded(0) and code.words.all(word => word.any(symbol => symbol != fill))
 }
@@ -29,7 +30,7 @@ fn compare_with_model(code: Code<Symbol>, string: [Symbol], padding: Padding<Sym
       expect encode_padded(code, message, padding) == string
     }
     else => {
-      expect not is_safe_fill(code, padding.fill) and not is_safe_padding(code, padding)
+      expect not is_fill_promised_safe(code, padding.fill) and not is_safe_padding(code, padding)
       ends = messages[..2].map(message => message.sum(word => code.words[word].size))
       expect decode_padded(code, string, padding) fails :ambiguous_fill(first, second)
         and ends == [first, second]
@@ -71,7 +72,7 @@ test "padded messages follow the model, whole or damaged" (seed: u64) {
 fn compare_safety_with_model(code: Code<Symbol>, padding: Padding<Symbol>) {
   expected = model.is_safe_padding(code.words, padding.block_size, padding.fill)
   expect is_safe_padding(code, padding) == expected
-  expect expected or not is_safe_fill(code, padding.fill)
+  expect expected or not is_fill_promised_safe(code, padding.fill)
 }
 
 test "every small sound code's padding is safe exactly if the model's is" {

@@ -12,7 +12,7 @@ fn compare_with_model(code: Code<Symbol>, request: Request<Symbol>) {
   limit = bound_of(request.lookahead_limit else code.lookahead)
   expected = model.new_words(code.words, alphabet, count, longest, beginning, limit)
   found = codewords.suggest(code, request) catch error {
-    if not model.is_safe(code.words, limit) {
+    if not model.is_sound_within(code.words, limit) {
       expect error == :limit_too_low(code.lookahead)
     } else {
       is_full = codewords.room(code.words, alphabet.size).is_full()
@@ -23,7 +23,7 @@ fn compare_with_model(code: Code<Symbol>, request: Request<Symbol>) {
   }
 
   expect found.words == expected and found.code.words == code.words + found.words
-  expect model.is_safe(found.code.words, limit)
+  expect model.is_sound_within(found.code.words, limit)
 
   // This message has every pair of old words side by side.
   var message = List<Size>()
@@ -35,12 +35,14 @@ fn compare_with_model(code: Code<Symbol>, request: Request<Symbol>) {
 }
 
 // Returns a sound code of short words, which often leaves little room.
-fn random_code(edit rng: random.Rng, alphabet_size: Int) -> Code<Symbol> {
+fn crowded_code(edit rng: random.Rng, alphabet_size: Int) -> Code<Symbol> {
   var words = List<Word>()
   must_be_prefix_code = rng.below(3) == 0
   for _ in 0..rng.below(12) {
     words.push(List.filled_by(1 + rng.below(4), _ => rng.below(alphabet_size)))
-    if not model.is_safe(words, if must_be_prefix_code { 0 } else { none }) { _ = words.pop() }
+    if not model.is_sound_within(words, if must_be_prefix_code { 0 } else { none }) {
+      _ = words.pop()
+    }
   }
 
   :sound(code) = codewords.check(words) else panic("the model called the table sound")
@@ -59,7 +61,7 @@ fn random_case(edit rng: random.Rng) -> (Code<Symbol>, Request<Symbol>) {
     lookahead_limit: limits[rng.below(3)],
   }
 
-  (random_code(edit rng, alphabet.size), request)
+  (crowded_code(edit rng, alphabet.size), request)
 }
 
 test "every small code gets the model's shortest new word" {
