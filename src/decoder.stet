@@ -1,9 +1,10 @@
 // Decodes a stream in a sound code, holding rival readings until one survives.
 
 import ./limits { too_many_symbols }
+import ./proofs/spellings { no_empty_word, only_reading, spelling_after_push }
 import ./terms {
   Message, begins_message, begins_word, could_be, is_message, is_partial_word, is_settled, is_sound,
-  is_spelled, is_word, no_empty_word, only_reading, spelling, spelling_after_push, spells,
+  is_spelled, is_word, spelling, spells,
 }
 import ./tree { Position, Stream, Tree, reading_is_true }
 import ./trie { Trie, root }

@@ -6,10 +6,9 @@
 import ./decoder { DecodeError, Decoder }
 import ./effort { Effort }
 import ./limits { too_many_symbols }
+import ./proofs/spellings { no_empty_word, spelling_splits }
 import ./search { Outcome, follow_leftovers, link_for, no_tie_if_sound, readings_of }
-import ./terms {
-  Message, begins_message, is_message, is_spelled, no_empty_word, spelling, spelling_splits, spells,
-}
+import ./terms { Message, begins_message, is_message, is_spelled, spelling, spells }
 import ./verdict { Code }
 
 part proofs/padding, proofs/safe_padding

@@ -4,10 +4,13 @@ import ./dictionary { Cursor, distance_to_end, later_is_nearer_end, precedes, pr
 import ./effort { Effort, OutOfEffort, steps_per_lookup, steps_per_new_word, steps_per_node }
 import ./kraft { Room }
 import ./lookahead { Lookahead, allowed_if_within, looser_allows }
-import ./mcmillan { safe_word_fits }
-import ./prefix { is_prefix_code, is_prefix_code_if_no_lookahead, prefix_code_needs_no_lookahead }
+import ./proofs/mcmillan { safe_word_fits }
+import ./proofs/prefix {
+  is_prefix_code, is_prefix_code_if_no_lookahead, prefix_code_needs_no_lookahead,
+}
+import ./proofs/spellings { no_empty_word }
 import ./request { Request, SuggestError, default_effort }
-import ./terms { Message, are_rivals, begins_word, is_enough_lookahead, is_word, no_empty_word }
+import ./terms { Message, are_rivals, begins_word, is_enough_lookahead, is_word }
 import ./trie { Trie, overlap, root }
 import ./verdict { Code, check, check_within }
 

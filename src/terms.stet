@@ -1,5 +1,7 @@
 // The terms in which the package's claims are written. Nothing here is compiled.
 
+import ./proofs/spellings
+
 // A sequence of words for `every` and `any` to range over. Unlike a List, it can be of any length,
 // as a stream can.
 pub spec data Message { words: List<Size> }
@@ -33,42 +35,11 @@ pub spec fn collide<T: Key + Copy + Owned>(words: [List<T>], a: [Size], b: [Size
     and spelling(words, a) == spelling(words, b)
 }
 
-pub proof fn spelling_after_push<T: Key + Copy + Owned>(
-  words: [List<T>],
-  message: [Size],
-  word: Size,
-) {
-  require is_message(words, message), word < words.size
-  claim spelling(words, message + [word]) == spelling(words, message) + words[word]
-
-  if message.size > 0 { spelling_after_push(words, message[1..], word) }
-}
-
-pub proof fn spelling_splits<T: Key + Copy + Owned>(words: [List<T>], message: [Size], at: Int) {
-  require is_message(words, message), 0 <= at <= message.size
-  claim spelling(words, message) == spelling(words, message[..at]) + spelling(words, message[at..])
-
-  if at > 0 { spelling_splits(words, message[1..], at - 1) }
-}
-
 // Whether every message can be read in only one way.
 pub spec fn is_sound<T: Key + Copy + Owned>(words: [List<T>]) -> Bool {
   every a: Message {
     every b: Message { not collide(words, a.words, b.words) }
   }
-}
-
-pub proof fn only_reading<T: Key + Copy + Owned>(words: [List<T>], a: [Size], b: [Size]) {
-  require is_sound(words), is_message(words, a), is_message(words, b)
-  require spelling(words, a) == spelling(words, b)
-  claim a == b
-}
-
-pub proof fn no_empty_word<T: Key + Copy + Owned>(words: [List<T>], word: Size) {
-  require is_sound(words), word < words.size
-  claim words[word].size > 0
-
-  if words[word].size == 0 { only_reading(words, [], [word]) }
 }
 
 // Whether every string that can be read in two ways has at least this many symbols.
@@ -153,16 +124,4 @@ pub spec fn is_without_repeats<T: Key + Copy + Owned>(alphabet: [T]) -> Bool {
 // Whether the alphabet has all of these symbols.
 pub spec fn is_over<T: Key + Copy + Owned>(alphabet: [T], symbols: [T]) -> Bool {
   every symbol in symbols { alphabet.has(symbol) }
-}
-
-// A message is spelled the same way after words are added to the table.
-pub proof fn spelling_after_growth<T: Key + Copy + Owned>(
-  words: [List<T>],
-  grown: [List<T>],
-  message: [Size],
-) {
-  require words.is_prefix_of(grown), is_message(words, message)
-  claim spelling(grown, message) == spelling(words, message)
-
-  if message.size > 0 { spelling_after_growth(words, grown, message[1..]) }
 }

@@ -6,7 +6,8 @@
 // through it.
 
 import ./limits { too_many_symbols }
-import ./terms { spelling, spelling_after_push, spells }
+import ./proofs/spellings { spelling_after_push }
+import ./terms { spelling, spells }
 
 part proofs/tree
 

@@ -1,8 +1,9 @@
-// Prefix codes are exactly the sound codes that need no lookahead. Nothing here is compiled.
+// Prefix codes are exactly the sound codes that need no lookahead.
 
-import ./terms {
-  Message, are_rivals, collide, is_enough_lookahead, is_message, is_sound, no_empty_word, spelling,
+import ../terms {
+  Message, are_rivals, collide, is_enough_lookahead, is_message, is_sound, spelling,
 }
+import ./spellings { no_empty_word }
 
 // Whether no word is empty, or begins another.
 pub spec fn is_prefix_code<T: Key + Copy + Owned>(words: [List<T>]) -> Bool {

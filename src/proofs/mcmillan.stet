@@ -1,14 +1,13 @@
 // The Kraft-McMillan inequality: a sound code never takes more than all of the room. That's why a
-// length with too little room needn't be searched. Nothing here is compiled.
+// length with too little room needn't be searched.
 //
 // If the words take a share s of the room, the messages of n words take s^n of it. They all spell
 // different strings, and the strings of each length only take all of it once. So s^n can't grow
 // faster than those messages' longest length does, which means that s is at most 1.
 
-import ./kraft { Room, parts_taken }
-import ./terms {
-  Message, is_message, is_over, is_sound, only_reading, spelling, spelling_after_push,
-}
+import ../kraft { Room, parts_taken }
+import ../terms { Message, is_message, is_over, is_sound, spelling }
+import ./spellings { only_reading, spelling_after_push }
 
 // A word that's safe to add fits in the room that the table leaves.
 pub proof fn safe_word_fits<T: Key + Copy + Owned>(
