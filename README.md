@@ -141,7 +141,7 @@ A table of 100,000 short words is checked in about a second, and typical codes d
 Other searches may have to check the table again for each string. Under a lookahead limit, they skip many that would break it. So 0, 01 gets 1,000 words in about a second, and the first 64 words of 0, 01, 011 and so on get their next in milliseconds. With the default effort and a few hundred short words, the slowest requests that were found take under 4 seconds and 700 MB in an optimized build, with bytes as symbols (bench/suggest.stet). With short texts, they take up to 6 seconds and more memory, and with a beginning of thousands of symbols, up to 10. Time and memory can grow in proportion to the effort, and a step takes longer if the symbols are large. However low the effort, a request can take about as long as a check of the table, as well as measuring its room.
 
 ## What's proved
-The terms that the claims use are in src/terms.stet and src/proofs/padding.stet, and the rules that take several calls are in proved.stet.
+The terms that the claims use are in src/terms/, and the rules that take several calls are in proved.stet.
 
 **The verdict**
 - If a code is called sound, no two different messages spell the same string.

@@ -1,7 +1,8 @@
 // Decides whether a table of codewords can always be decoded in one way.
 //
 // A word is a list of symbols, of any type that can be a Map's key and doesn't borrow. Results
-// refer to a word by its position in the table, starting at 0.
+// refer to a word by its position in the table, starting at 0. The terms that the claims use are in
+// src/terms/.
 
 pub module
 
@@ -12,7 +13,7 @@ import ./src/lookahead
 import ./src/padding as padded
 import ./src/request as requests
 import ./src/suggest as suggestions
-import ./src/terms { collide, is_sound, is_sound_below, spelling }
+import ./src/terms/codes { collide, is_sound, is_sound_below, spelling }
 import ./src/verdict
 
 pub type Verdict<T: Key + Copy + Owned> = verdict.Verdict<T>
@@ -26,7 +27,7 @@ pub type PaddingError = padded.PaddingError
 pub type Room = kraft.Room
 pub type AlphabetTooSmall = kraft.AlphabetTooSmall
 pub type Request<T: Key + Copy + Owned> = requests.Request<T>
-pub type Suggestion<T: Key + Copy + Owned> = suggestions.Suggestion<T>
+pub type Suggestion<T: Key + Copy + Owned> = requests.Suggestion<T>
 pub type SuggestError<T: Key + Copy + Owned> = requests.SuggestError<T>
 
 pub const default_effort: Size = requests.default_effort
@@ -66,10 +67,10 @@ pub fn suggest<T: Key + Copy + Owned>(code: Code<T>, request: Request<T>) -> Sug
     fails SuggestError<T> {
   claim if succeeds { result.answers(code, request) }
   claim if succeeds and request.count == 1 {
-    suggestions.has_no_word_below(code, request, result.words[0].size)
+    requests.has_no_word_below(code, request, result.words[0].size)
   }
 
-  claim if fails error { suggestions.is_true_failure(code, request, error) }
+  claim if fails error { requests.is_true_failure(code, request, error) }
 
   suggestions.grow(code, request)
 }

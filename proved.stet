@@ -8,7 +8,9 @@ import ./codewords { Code, Padding, Request, decode_padded, encode, encode_padde
 import ./src/proofs/spellings {
   no_empty_word, only_reading, spelling_after_growth, spelling_after_push, spelling_splits,
 }
-import ./src/terms { Message, are_rivals, could_be, is_enough_lookahead, is_settled, spelling }
+import ./src/terms/codes {
+  Message, are_rivals, could_be, is_enough_lookahead, is_settled, spelling,
+}
 
 // A message decodes to exactly the words that spelled it.
 pub fn decoding_undoes_encoding<T: Key + Copy + Owned>(code: Code<T>, message: [Size]) -> Bool {

@@ -2,14 +2,14 @@
 
 import ./limits { too_many_symbols }
 import ./proofs/spellings { no_empty_word, only_reading, spelling_after_push }
-import ./terms {
+import ./terms/codes {
   Message, begins_message, begins_word, could_be, is_message, is_partial_word, is_settled, is_sound,
   is_spelled, is_word, spelling, spells,
 }
 import ./tree { Position, Stream, Tree, reading_is_true }
 import ./trie { Trie, root }
 
-part proofs/decoder, proofs/settling
+part terms/decoder, proofs/decoder, proofs/settling
 
 // `unexpected_symbol` means that no message goes on with the symbol at this position, and
 // `unexpected_end` that the stream ended where every reading is in the middle of a word. A position
@@ -22,20 +22,6 @@ DecodeError is Shown {
       :unexpected_symbol(position) => "no codeword fits the symbol at position {position}"
       :unexpected_end(position) => "the stream ends inside a codeword, at position {position}"
     }
-  }
-}
-
-// Whether the error is for the first symbol that no message has there, or else for the end.
-pub spec fn DecodeError.is_true_of<T: Key + Copy + Owned>(
-  self,
-  words: [List<T>],
-  symbols: [T],
-) -> Bool {
-  match self {
-    :unexpected_symbol(at) => 0 <= at < symbols.size
-      and begins_message(words, symbols[..at])
-      and not begins_message(words, symbols[..at + 1])
-    :unexpected_end(at) => at == symbols.size and begins_message(words, symbols)
   }
 }
 
@@ -64,15 +50,6 @@ pub type Decoder<T: Key + Copy + Owned> {
   claim @taken + @released == @tree.settled(), @tree.is_undecided()
   claim lists_readings(@trie, @tree, @readings), has_every_reading(@tree)
   claim every pub method { @words() == (old self).words() }
-
-// The table that it decodes by.
-pub spec fn Decoder.words(self) -> [List<T>] { @trie.words() }
-
-// The symbols of this message that it has accepted.
-pub spec fn Decoder.input(self) -> [T] { @tree.input() }
-
-// The words of this message that it has released, whether or not they've been taken.
-pub spec fn Decoder.decoded(self) -> [Size] { @taken + @released }
 
 internal fn for_sound_code<T: Key + Copy + Owned>(take trie: Frozen<Trie<T>>) -> Decoder<T> {
   proved require is_sound(trie.words())

@@ -1,6 +1,6 @@
 // Goes through the strings of one length that have a given beginning, in dictionary order.
 
-import ./terms { is_over, is_without_repeats }
+import ./terms/codes { is_over, is_without_repeats }
 
 part proofs/dictionary
 

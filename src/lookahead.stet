@@ -6,12 +6,12 @@
 
 import ./limits { add_lengths }
 import ./search { Link, Move, Outcome, Rivalry, leaves, link_for }
-import ./terms {
+import ./terms/codes {
   Message, agree_for, are_rivals, begins_word, is_enough_lookahead, is_message, is_sound, spelling,
 }
 import ./trie { Trie, overlap }
 
-part proofs/lookahead
+part terms/lookahead, proofs/lookahead
 
 // How many symbols past the end of a word a decoder may have to read before it can release the
 // word. A bound is exact, in that some stream needs all of it, and it's 0 only for a prefix code.
@@ -29,39 +29,6 @@ Lookahead is Shown {
 internal fn Lookahead.is_within(self, limit: Lookahead) -> Bool {
   :bounded(most) = limit else return true
   self is :bounded(symbols) and symbols <= most
-}
-
-// Whether these words are sound, and need no more lookahead than this limit.
-pub spec fn Lookahead.allows<T: Key + Copy + Owned>(self, words: [List<T>]) -> Bool {
-  is_sound(words) and if self is :bounded(symbols) { is_enough_lookahead(words, symbols) }
-}
-
-// Comparing a sound code's lookahead with a limit tells whether the limit allows its words.
-pub proof fn allowed_if_within<T: Key + Copy + Owned>(
-  words: [List<T>],
-  lookahead: Lookahead,
-  limit: Lookahead,
-) {
-  require is_sound(words), lookahead.is_exact_for(words)
-  claim lookahead.is_within(limit) == limit.allows(words)
-}
-
-pub proof fn looser_allows<T: Key + Copy + Owned>(
-  words: [List<T>],
-  tighter: Lookahead,
-  limit: Lookahead,
-) {
-  require tighter.allows(words), tighter.is_within(limit)
-  claim limit.allows(words)
-}
-
-// Whether this is the least lookahead that's enough for these words, or none is enough.
-pub spec fn Lookahead.is_exact_for<T: Key + Copy + Owned>(self, words: [List<T>]) -> Bool {
-  match self {
-    :bounded(symbols) => is_enough_lookahead(words, symbols)
-      and every fewer in 0..symbols { not is_enough_lookahead(words, fewer) }
-    :unbounded => every symbols: Size { not is_enough_lookahead(words, symbols) }
-  }
 }
 
 internal fn measure<T: Key + Copy + Owned>(

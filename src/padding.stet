@@ -8,10 +8,10 @@ import ./effort { Effort }
 import ./limits { too_many_symbols }
 import ./proofs/spellings { no_empty_word, spelling_splits }
 import ./search { Outcome, follow_leftovers, link_for, no_tie_if_sound, readings_of }
-import ./terms { Message, begins_message, is_message, is_spelled, spelling, spells }
+import ./terms/codes { Message, begins_message, is_message, is_spelled, spelling, spells }
 import ./verdict { Code }
 
-part proofs/padding, proofs/safe_padding
+part terms/padding, proofs/padding
 
 // `block_size` counts symbols. The table may or may not use `fill`.
 pub data Padding<T: Key + Copy + Owned> { block_size: Size, fill: T }

@@ -1,7 +1,10 @@
-// A request for new words, and the ways that it can fail.
+// A request for new words, its answer, and the ways that it can fail.
 
 import ./lookahead { Lookahead }
-import ./terms { is_over, is_without_repeats }
+import ./terms/codes { is_over, is_without_repeats }
+import ./verdict { Code }
+
+part terms/request
 
 // A few seconds' work.
 pub const default_effort: Size = 500_000_000
@@ -24,6 +27,9 @@ pub data Request<T: Key + Copy + Owned> {
   // How many steps the search may take before it gives up.
   effort: Size = default_effort,
 }
+
+// The new words, and a code whose table is the old words and then those.
+pub data Suggestion<T: Key + Copy + Owned> { words: List<List<T>>, code: Code<T> }
 
 // The first of these that applies is given. `limit_too_low` has the code's present lookahead.
 // `gave_up` has the length that was being searched, and no shorter one gives enough words.
@@ -50,19 +56,6 @@ SuggestError<T: Key + Copy + Owned + Shown> is Shown {
       :gave_up(length) => "the search ran out of effort at length {length}"
     }
   }
-}
-
-// Whether the alphabet is good for this table and the beginning.
-pub spec fn Request.has_good_alphabet(self, words: [List<T>]) -> Bool {
-  @alphabet.size > 0
-    and is_without_repeats(@alphabet)
-    and is_over(@alphabet, @beginning)
-    and every word in words { is_over(@alphabet, word) }
-}
-
-// Whether a string has the alphabet, the beginning and a length that were asked for.
-pub spec fn Request.permits(self, string: [T]) -> Bool {
-  is_over(@alphabet, string) and @beginning.is_prefix_of(string) and string.size <= @longest
 }
 
 // Returns the first thing that's wrong with the alphabet, for a table of these words.

@@ -9,7 +9,7 @@
 import ./effort { Effort, OutOfEffort, steps_per_lookup, steps_per_record }
 import ./limits { add_lengths }
 import ./proofs/spellings { only_reading, spelling_after_push }
-import ./terms { Message, collide, is_message, is_sound, is_sound_below, spelling }
+import ./terms/codes { Message, collide, is_message, is_sound, is_sound_below, spelling }
 import ./trie { Trie, overlap }
 
 part proofs/ending, proofs/links, proofs/no_miss, proofs/retrace

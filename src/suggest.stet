@@ -9,83 +9,12 @@ import ./proofs/prefix {
   is_prefix_code, is_prefix_code_if_no_lookahead, prefix_code_needs_no_lookahead,
 }
 import ./proofs/spellings { no_empty_word }
-import ./request { Request, SuggestError, default_effort }
-import ./terms { Message, are_rivals, begins_word, is_enough_lookahead, is_word }
+import ./request { Request, SuggestError, Suggestion, has_no_word_below, is_true_failure, would_do }
+import ./terms/codes { Message, are_rivals, begins_word, is_enough_lookahead, is_word }
 import ./trie { Trie, overlap, root }
 import ./verdict { Code, check, check_within }
 
 part proofs/suggest
-
-// The new words, and a code whose table is the old words and then those.
-pub data Suggestion<T: Key + Copy + Owned> { words: List<List<T>>, code: Code<T> }
-
-// Whether the request wasn't one to refuse, and the grown code is the old one and then as many
-// words as were asked for, all of one length, and is within the limit.
-pub spec fn Suggestion.answers(self, code: Code<T>, request: Request<T>) -> Bool {
-  limit = request.lookahead_limit else code.lookahead
-  request.has_good_alphabet(code.words)
-    and limit.allows(code.words)
-    and @code.words == code.words + @words
-    and @words.size == request.count
-    and (every word in @words { request.permits(word) and word.size == @words[0].size })
-    and limit.allows(@code.words)
-}
-
-// Whether adding just this word would meet a request, under this limit.
-spec fn would_do<T: Key + Copy + Owned>(
-  code: Code<T>,
-  request: Request<T>,
-  limit: Lookahead,
-  word: List<T>,
-) -> Bool {
-  request.permits(word) and limit.allows(code.words + [word])
-}
-
-// Whether the request is for several words, or else no word below this length would meet it.
-pub spec fn has_no_word_below<T: Key + Copy + Owned>(
-  code: Code<T>,
-  request: Request<T>,
-  length: Int,
-) -> Bool {
-  limit = request.lookahead_limit else code.lookahead
-  request.count != 1 or every word: List<T> {
-    if would_do(code, request, limit, word) { word.size >= length }
-  }
-}
-
-// Whether the effort is promised to be enough for words of this length, whatever the table.
-spec fn is_promised<T: Key + Copy + Owned>(
-  request: Request<T>,
-  limit: Lookahead,
-  length: Int,
-) -> Bool {
-  limit == :bounded(0)
-    and request.effort >= default_effort
-    and ((request.count <= 1000 and length <= 10_000)
-      or (request.count <= 1_000_000 and length <= 20))
-}
-
-// Whether a failure is given for a reason, and neither of the first two should have come before it.
-pub spec fn is_true_failure<T: Key + Copy + Owned>(
-  code: Code<T>,
-  request: Request<T>,
-  error: SuggestError<T>,
-) -> Bool {
-  limit = request.lookahead_limit else code.lookahead
-  is_good = request.has_good_alphabet(code.words)
-  is_searched = is_good and limit.allows(code.words) and request.count > 0
-  match error {
-    :empty_alphabet | :repeated_symbol(_) | :missing_symbol(_) => not is_good
-    :limit_too_low(present) =>
-      is_good and not limit.allows(code.words) and present == code.lookahead
-    :table_full | :none_fits =>
-      is_searched and has_no_word_below(code, request, request.longest + 1)
-    :gave_up(length) => is_searched
-      and has_no_word_below(code, request, length)
-      and length <= request.longest
-      and not is_promised(request, limit, length)
-  }
-}
 
 pub fn grow<T: Key + Copy + Owned>(code: Code<T>, request: Request<T>) -> Suggestion<T>
     fails SuggestError<T> {

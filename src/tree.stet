@@ -7,7 +7,7 @@
 
 import ./limits { too_many_symbols }
 import ./proofs/spellings { spelling_after_push }
-import ./terms { spelling, spells }
+import ./terms/codes { spelling, spells }
 
 part proofs/tree
 

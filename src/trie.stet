@@ -1,7 +1,7 @@
 // A prefix tree of a table's words. The search for ambiguity uses it to find the words that overlap
 // a leftover ending, and the decoder uses it to follow a word one symbol at a time.
 
-import ./terms { begins_word, is_partial_word, is_word }
+import ./terms/codes { begins_word, is_partial_word, is_word }
 
 part proofs/trie
 

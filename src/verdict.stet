@@ -6,7 +6,7 @@ import ./limits { too_many_symbols }
 import ./lookahead { Lookahead }
 import ./proofs/spellings { spelling_after_push }
 import ./search { follow_leftovers }
-import ./terms { Message, collide, is_sound, is_sound_below, spelling, spells }
+import ./terms/codes { Message, collide, is_sound, is_sound_below, spelling, spells }
 import ./trie { Trie }
 
 pub type Verdict<T: Key + Copy + Owned> = sound(Code<T>) | ambiguous(Ambiguity<T>)

@@ -319,3 +319,22 @@ proof fn needs_no_more<T: Key + Copy + Owned>(
     }
   }
 }
+
+// Comparing a sound code's lookahead with a limit tells whether the limit allows its words.
+pub proof fn allowed_if_within<T: Key + Copy + Owned>(
+  words: [List<T>],
+  lookahead: Lookahead,
+  limit: Lookahead,
+) {
+  require is_sound(words), lookahead.is_exact_for(words)
+  claim lookahead.is_within(limit) == limit.allows(words)
+}
+
+pub proof fn looser_allows<T: Key + Copy + Owned>(
+  words: [List<T>],
+  tighter: Lookahead,
+  limit: Lookahead,
+) {
+  require tighter.allows(words), tighter.is_within(limit)
+  claim limit.allows(words)
+}

@@ -6,7 +6,7 @@
 // faster than those messages' longest length does, which means that s is at most 1.
 
 import ../kraft { Room, parts_taken }
-import ../terms { Message, is_message, is_over, is_sound, spelling }
+import ../terms/codes { Message, is_message, is_over, is_sound, spelling }
 import ./spellings { only_reading, spelling_after_push }
 
 // A word that's safe to add fits in the room that the table leaves.

@@ -1,6 +1,6 @@
 // Prefix codes are exactly the sound codes that need no lookahead.
 
-import ../terms {
+import ../terms/codes {
   Message, are_rivals, collide, is_enough_lookahead, is_message, is_sound, spelling,
 }
 import ./spellings { no_empty_word }

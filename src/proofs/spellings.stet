@@ -1,6 +1,6 @@
 // Facts about what messages spell, which many of the proofs use.
 
-import ../terms { is_message, is_sound, spelling }
+import ../terms/codes { is_message, is_sound, spelling }
 
 pub proof fn spelling_after_push<T: Key + Copy + Owned>(
   words: [List<T>],

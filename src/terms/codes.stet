@@ -1,6 +1,7 @@
-// The terms in which the package's claims are written. Nothing here is compiled.
+// What it means for a message to spell a string, for a code to be sound, and for a word to be
+// settled. The other terms in this folder are built on these.
 
-import ./proofs/spellings
+import ../proofs/spellings
 
 // A sequence of words for `every` and `any` to range over. Unlike a List, it can be of any length,
 // as a stream can.
