@@ -2,7 +2,7 @@
 //
 // A word is a list of symbols, of any type that can be a Map's key and doesn't borrow. Results
 // refer to a word by its position in the table, starting at 0. The terms that the claims use are in
-// src/terms/.
+// src/terms/, and each function here repeats all of the claims of the one that it calls.
 
 pub module
 
@@ -13,7 +13,7 @@ import ./src/lookahead
 import ./src/padding as padded
 import ./src/request as requests
 import ./src/suggest as suggestions
-import ./src/terms/codes { collide, is_sound, is_sound_below, spelling }
+import ./src/terms/codes { Message, collide, is_sound, is_sound_below, spelling }
 import ./src/verdict
 
 pub type Verdict<T: Key + Copy + Owned> = verdict.Verdict<T>
@@ -93,6 +93,9 @@ pub fn is_safe_padding<T: Key + Copy + Owned>(code: Code<T>, padding: Padding<T>
     succeeds and result == padding.is_safe_for(code.words)
   }
 
+  claim terminates
+  claim never panics except [too_many_symbols]
+
   padded.is_safe_padding(code, padding)
 }
 
@@ -120,7 +123,14 @@ pub fn decode_padded<T: Key + Copy + Owned>(
 ) -> List<Size> fails PaddingError | DecodeError {
   claim if succeeds { padding.pads_only(code.words, result, symbols) }
   claim if fails PaddingError(error) { padding.is_decoding_failure(code.words, symbols, error) }
-  claim if fails DecodeError(error) { error.is_true_of(code.words, symbols) }
+  claim if fails DecodeError(error) {
+    padding.is_whole_blocks(symbols)
+      and error.is_true_of(code.words, symbols)
+      and every other: Message { not padding.pads(code.words, other.words, symbols) }
+  }
+
+  claim terminates
+  claim never panics except [too_many_symbols]
 
   padded.decode(code, symbols, padding)
 }
