@@ -4,7 +4,6 @@
 // same string. Such a string is refused, since any answer would be wrong for one of them.
 
 import ./decoder { DecodeError, Decoder }
-import ./effort { Effort }
 import ./limits { too_many_symbols }
 import ./proofs/spellings { no_empty_word, spelling_splits }
 import ./search { Outcome, follow_leftovers, link_for, no_tie_if_sound, readings_of }
@@ -47,8 +46,7 @@ pub fn is_safe_padding<T: Key + Copy + Owned>(code: Code<T>, padding: Padding<T>
 
   if padding.block_size == 0 { fail :zero_block_size }
   prove every at, word in code.words { word.size > 0 } by { no_empty_word(code.words, Size(at)) }
-  var effort = Effort { steps_left: none }
-  outcome = follow_leftovers(code.words, code.trie, edit effort) catch _ { never }
+  outcome = follow_leftovers(code.words, code.trie, _ => {})
   proof no_tie_if_sound(code.words, outcome)
   proof safe_unless_fill_is_left(code.words, outcome, padding)
   not outcome.rivalries.any(rivalry => padding.could_be_fill(rivalry.leftover))

@@ -6,7 +6,7 @@
 // can use up a leftover with nothing to spare. Every leftover is the ending of a word, so the
 // search ends.
 
-import ./effort { Effort, OutOfEffort, steps_per_lookup, steps_per_record }
+import ./effort { steps_per_lookup, steps_per_record }
 import ./limits { add_lengths }
 import ./proofs/spellings { only_reading, spelling_after_push }
 import ./terms/codes { Message, collide, is_message, is_sound, is_sound_below, spelling }
@@ -44,16 +44,15 @@ pub data Outcome<T: Key + Copy + Owned> {
 }
 
 // Follows leftovers from the shortest string up, so the first tie is for a shortest ambiguous
-// string.
-internal fn follow_leftovers<T: Key + Copy + Owned>(
+// string. `pay` is told the steps of each piece of work before it's done, and may fail to stop it.
+internal fn follow_leftovers<T: Key + Copy + Owned, E>(
   words: [List<T>],
   trie: Trie<T>,
-  edit effort: Effort,
-) -> Outcome<T> fails OutOfEffort {
+  pay: fn(Int) fails E,
+) -> Outcome<T> fails E {
   from words
   proved require words.all(word => word.size > 0)
   proved require trie.words() == words
-  claim effort.is_left_of(old effort), succeeds or effort.steps_left is not none
   claim if succeeds {
     if result.tie is some(tie) {
       result.can_retrace(words, tie) and is_sound_below(words, result.rivalries[tie.rivalry].length)
@@ -76,7 +75,7 @@ internal fn follow_leftovers<T: Key + Copy + Owned>(
     proof sound_below(words, search.rivalries, next.length)
 
     spec popped = search
-    if search.try_moves(words, trie, next.rivalry, edit effort) is some(tie) {
+    if search.try_moves(words, trie, next.rivalry, pay) is some(tie) {
       return Outcome { rivalries: take search.rivalries, links: take search.links, tie }
     }
 
@@ -107,19 +106,18 @@ fn Search.new(words: [List<T>]) -> Search<T> {
 }
 
 // Records where each of a rivalry's moves leads, but stops at one that ties, and returns it.
-fn Search.try_moves(
+fn Search.try_moves<T: Key + Copy + Owned, E>(
   edit self,
   words: [List<T>],
   trie: Trie<T>,
   id: Size,
-  edit effort: Effort,
-) -> Move? fails OutOfEffort {
+  pay: fn(Int) fails E,
+) -> Move? fails E {
   from words
   proved require trie.words() == words, @is_valid(words), id < @rivalries.size
   proved require is_heap(@queue.items(), is_shorter)
   claim @is_valid(words), @extends(old self), is_heap(@queue.items(), is_shorter)
   claim @has_no_more_work(words, old self)
-  claim effort.is_left_of(old effort), succeeds or effort.steps_left is not none
   claim if succeeds {
     if result is some(tie) {
       tie.rivalry == id and is_tie(words, @rivalries, tie)
@@ -131,7 +129,7 @@ fn Search.try_moves(
   Rivalry { leftover, length, .. } = @rivalries[id]
 
   // The leftover is looked up here, and again to measure the lookahead.
-  effort.spend(2 * steps_per_lookup * leftover.size)
+  pay(2 * steps_per_lookup * leftover.size)
   candidates = trie.overlapping_words(leftover)
   for at, word in candidates {
     invariant @is_valid(words) and id < @rivalries.size
@@ -151,7 +149,7 @@ fn Search.try_moves(
       last_move: move,
     }
 
-    effort.spend(steps_per_record + next.leftover.size)
+    pay(steps_per_record + next.leftover.size)
     prove follows(@rivalries[id], symbols, next)
     proof leaves_ending(words, leftover, word, next.leftover)
     spec earlier = @rivalries

@@ -1,7 +1,7 @@
 // Finds words that are safe to add to a sound code, by a first fit in dictionary order.
 
 import ./dictionary { Cursor, distance_to_end, later_is_nearer_end, precedes, precedes_in_turn }
-import ./effort { Effort, OutOfEffort, steps_per_lookup, steps_per_new_word, steps_per_node }
+import ./effort { Effort, OutOfEffort, steps_per_branch, steps_per_lookup, steps_per_new_word }
 import ./kraft { Room }
 import ./lookahead { Lookahead, allowed_if_within, looser_allows }
 import ./proofs/mcmillan { safe_word_fits }
@@ -12,7 +12,7 @@ import ./proofs/spellings { no_empty_word }
 import ./request { Request, SuggestError, Suggestion, has_no_word_below, is_true_failure, would_do }
 import ./terms/codes { Message, are_rivals, begins_word, is_enough_lookahead, is_word }
 import ./trie { Trie, overlap, root }
-import ./verdict { Code, check, check_within }
+import ./verdict { Code, check, check_paying }
 
 part proofs/suggest
 
@@ -181,8 +181,7 @@ fn first_fit<T: Key + Copy + Owned>(
   proved require request.has_good_alphabet(code.words), code.lookahead.is_within(limit)
   proved require max(request.beginning.size, 1) <= length <= request.longest
   proved require are_unsafe_starts(code.words, limit, unsafe_starts)
-  proved require request.count > 0, effort.steps_left is not none
-  claim effort.steps_left is not none
+  proved require request.count > 0
   claim if succeeds and result is some(words) {
     words.size == request.count
       and limit.allows(code.words + words)
@@ -197,14 +196,13 @@ fn first_fit<T: Key + Copy + Owned>(
 
   // A prefix code pays only for its new words, and not for the strings that its table rules out.
   claim if fails and limit == :bounded(0) {
-    (old effort.steps_left else 0)
-      < steps_per_node * length + request.count * steps_per_new_word(length)
+    old effort.steps_left < steps_per_branch(length) + request.count * steps_per_new_word(length)
   }
 
   proof allowed_if_within(code.words, code.lookahead, limit)
 
-  // This pays for the beginning, which the new words will share in the grown code.
-  effort.spend(steps_per_node * length)
+  // This pays for one string of the whole length, whether or not any is kept.
+  effort.spend(steps_per_branch(length))
   var cursor = Cursor<T>.new(request.alphabet, request.beginning, length), kept = List<List<T>>()
   var path = List<Size>()
   loop {
@@ -220,11 +218,10 @@ fn first_fit<T: Key + Copy + Owned>(
       }
     }
 
-    invariant effort.steps_left is not none
     invariant kept.size < request.count and is_open_path(code.trie, cursor.string, path)
     invariant if limit == :bounded(0) {
-      (old effort.steps_left else 0) - (effort.steps_left else 0)
-        == steps_per_node * length + kept.size * steps_per_new_word(length)
+      old effort.steps_left - effort.steps_left
+        == steps_per_branch(length) + kept.size * steps_per_new_word(length)
     }
 
     decreases distance_to_end(request.alphabet, cursor.string)
@@ -292,7 +289,7 @@ fn clash_size<T: Key + Copy + Owned>(
 ) -> Size? fails OutOfEffort {
   proved require are_unsafe_starts(trie.words(), :bounded(most), unsafe_starts)
   proved require trie.words().size < Size.largest()
-  claim effort.is_left_of(old effort)
+  claim effort.steps_left <= old effort.steps_left
   claim if succeeds and result is some(size) {
     rules_out(trie.words(), :bounded(most), string, size)
   }
@@ -346,11 +343,11 @@ fn can_add<T: Key + Copy + Owned>(
     every other in code.words { other.size == 0 or not overlap(other, word) }
   }
 
-  claim effort.is_left_of(old effort)
+  claim effort.steps_left <= old effort.steps_left
   claim if succeeds { result == limit.allows(grown_words) }
   claim if limit == :bounded(0) {
-    left = (old effort.steps_left else 0) - steps_per_new_word(word.size)
-    if fails { left < 0 } else { (effort.steps_left else left) == left }
+    left = old effort.steps_left - steps_per_new_word(word.size)
+    if fails { left < 0 } else { effort.steps_left == left }
   }
 
   // A prefix code needs no check. No word overlaps this one, and the kept words are as long as it.
@@ -361,11 +358,18 @@ fn can_add<T: Key + Copy + Owned>(
     return true
   }
 
-  effort.spend(steps_per_node * word.size)
+  // The check prices each word as if the tree had most of its nodes, and it may have none of these.
+  effort.spend(steps_per_branch(word.size))
   var table = copy code.words
   table.extend(kept)
   table.push(word)
-  :sound(grown) = check_within(table, edit effort) else return false
+  verdict = check_paying(table, steps => {
+    invariant effort.steps_left <= old effort.steps_left
+
+    effort.spend(steps)
+  })
+
+  :sound(grown) = verdict else return false
   proof allowed_if_within(grown.words, grown.lookahead, limit)
   grown.lookahead.is_within(limit)
 }

@@ -1,7 +1,7 @@
 // Checks a table, and returns either a code that can decode or an ambiguity.
 
 import ./decoder { DecodeError, Decoder }
-import ./effort { Effort, OutOfEffort, steps_per_word }
+import ./effort { steps_per_word }
 import ./limits { too_many_symbols }
 import ./lookahead { Lookahead }
 import ./proofs/spellings { spelling_after_push }
@@ -39,14 +39,15 @@ pub fn check<T: Key + Copy + Owned>(words: [List<T>]) -> Verdict<T> {
   claim terminates
   claim never panics except [too_many_symbols]
 
-  var effort = Effort { steps_left: none }
-  check_within(words, edit effort) catch _ { never }
+  check_paying(words, _ => {})
 }
 
-// Checks a table, unless that would take more steps than are left.
-internal fn check_within<T: Key + Copy + Owned>(words: [List<T>], edit effort: Effort) -> Verdict<T>
-    fails OutOfEffort {
-  claim effort.is_left_of(old effort), succeeds or effort.steps_left is not none
+// Checks a table. `pay` is told the steps of each piece of work before it's done, and may fail to
+// stop the check.
+internal fn check_paying<T: Key + Copy + Owned, E>(
+  words: [List<T>],
+  pay: fn(Int) fails E,
+) -> Verdict<T> fails E {
   claim if succeeds and result is :sound(code) { is_sound(words) and code.words == words }
   claim if succeeds and result is :ambiguous(found) {
     collide(words, found.first, found.second)
@@ -54,13 +55,13 @@ internal fn check_within<T: Key + Copy + Owned>(words: [List<T>], edit effort: E
       and is_sound_below(words, found.symbols.size)
   }
 
-  for word in words { effort.spend(steps_per_word(word.size)) }
+  for word in words { pay(steps_per_word(word.size)) }
   if words.find_where(word => word.is_empty()) is some(empty) {
     return :ambiguous(Ambiguity { symbols: [], first: [], second: [empty] })
   }
 
   trie = Trie<T>.new(words)
-  outcome = follow_leftovers(words, trie, edit effort)
+  outcome = follow_leftovers(words, trie, pay)
   tie = outcome.tie else return :sound(Code {
     words,
     lookahead: lookahead.measure(words, trie, outcome),
