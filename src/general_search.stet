@@ -1,0 +1,222 @@
+// Finds new words under any lookahead limit but 0. A string that isn't plainly unsafe is tried by
+// checking the whole table with it.
+//
+// All of the lengths share one effort. Each pass over a length pays `steps_per_branch` once, and
+// then for each symbol that it looks up and each check that it makes.
+
+import ./dictionary { Cursor, distance_to_end }
+import ./effort { Effort, OutOfEffort, steps_per_branch, steps_per_lookup }
+import ./kraft
+import ./lookahead { Lookahead, allowed_if_within, looser_allows }
+import ./prefix_search
+import ./proofs/first_fit { has_no_word_at, is_fit, is_fit_so_far, moves_on, rules_out }
+import ./request { Request, SuggestError, has_no_word_below, is_true_failure, would_do }
+import ./terms/codes { Message, are_rivals, begins_word, is_enough_lookahead, is_word }
+import ./trie { Trie, overlap, root }
+import ./verdict { Code, check_paying }
+
+part proofs/general_search
+
+// Returns the words of the first length, from `shortest` up, that has enough.
+internal fn find_words<T: Key + Copy + Owned>(
+  code: Code<T>,
+  request: Request<T>,
+  limit: Lookahead,
+  shortest: Size,
+) -> List<List<T>> fails SuggestError<T> {
+  proved require request.has_good_alphabet(code.words), request.count > 0
+  proved require limit == (request.lookahead_limit else code.lookahead), limit != :bounded(0)
+  proved require code.lookahead.is_within(limit)
+  proved require shortest > 0, has_no_word_below(code, request, shortest)
+  claim if succeeds { is_fit(code, request, limit, result[0].size, result) }
+  claim if succeeds { has_no_word_below(code, request, result[0].size) }
+  claim if fails error { is_true_failure(code, request, error) }
+  claim terminates
+
+  proof allowed_if_within(code.words, code.lookahead, limit)
+  with_beginning = shortest_with_enough_strings(request) else fail :none_fits
+  present = continuations(code, code.lookahead)
+  looser = if limit != code.lookahead { continuations(code, limit) } else { Set<[T]>() }
+  var effort = Effort { steps_left: request.effort }
+  for length in max(shortest, with_beginning)..request.longest + 1 {
+    invariant has_no_word_below(code, request, length)
+
+    {
+      // Lookahead is only spent where it buys shorter words, so the code's own is tried first. If
+      // that's 0, the pass is the prefix search's, at its prices.
+      found = if code.lookahead == :bounded(0) {
+        prefix_search.first_fit(code, request, length, edit effort)
+      } else {
+        first_fit(code, request, length, code.lookahead, present, edit effort)
+      }
+
+      if found is some(words) {
+        proof looser_allows(code.words + words, code.lookahead, limit)
+        return words
+      }
+
+      if limit != code.lookahead
+          and first_fit(code, request, length, limit, looser, edit effort) is some(words) {
+        return words
+      }
+    } catch _ {
+      fail :gave_up(length)
+    }
+  }
+
+  fail :none_fits
+}
+
+// Returns the least length at which as many strings have the beginning as words are wanted.
+fn shortest_with_enough_strings<T: Key + Copy + Owned>(request: Request<T>) -> Size? {
+  proved require request.alphabet.size > 0, request.count > 0
+  claim if result is some(length) { length >= request.beginning.size }
+  claim if request.count == 1 and request.beginning.size <= request.longest {
+    result == request.beginning.size
+  }
+
+  Request { alphabet, count, longest, beginning, .. } = request
+  if longest < beginning.size { return none }
+  whole_room = kraft.room_left(List<List<T>>(), alphabet.size)
+  beginning.size + try whole_room.shortest_fit(count, longest - beginning.size)
+}
+
+// Returns each way that a word goes on from a shorter one, for as many symbols as the limit allows.
+// A new word can't start like that, or a decoder couldn't tell in time whether it followed the
+// shorter word. This takes no effort, since it's done once, and is only part of a check's work.
+fn continuations<T: Key + Copy + Owned>(code: Code<T>, limit: Lookahead) -> Set<[T]> {
+  proved require code.lookahead.is_within(limit)
+  claim are_unsafe_starts(code.words, limit, result)
+
+  var found = Set<[T]>()
+  :bounded(most) = limit else return found
+  if code.lookahead == :bounded(0) { return found }  // No word begins another.
+  for at, word in code.words {
+    invariant are_unsafe_starts(code.words, limit, found)
+
+    for other in code.trie.overlapping_words(word) {
+      invariant are_unsafe_starts(code.words, limit, found)
+
+      if code.words[other].size < word.size + most { continue }
+      proof continuation_is_unsafe(code.words, at, other, most)
+      found.add(code.words[other][word.size..word.size + most])
+    }
+  }
+
+  found
+}
+
+// Keeps each string of this length that's safe with those kept so far, until there are enough.
+fn first_fit<T: Key + Copy + Owned>(
+  code: Code<T>,
+  request: Request<T>,
+  length: Size,
+  limit: Lookahead,
+  unsafe_starts: Set<[T]>,
+  edit effort: Effort,
+) -> List<List<T>>? fails OutOfEffort {
+  proved require request.has_good_alphabet(code.words), request.count > 0
+  proved require max(request.beginning.size, 1) <= length <= request.longest
+  proved require code.lookahead.is_within(limit),
+    are_unsafe_starts(code.words, limit, unsafe_starts)
+  claim if succeeds and result is some(words) { is_fit(code, request, limit, length, words) }
+  claim if succeeds and result is none { has_no_word_at(code, request, limit, length) }
+
+  proof allowed_if_within(code.words, code.lookahead, limit)
+  effort.spend(steps_per_branch(length))
+  var cursor = Cursor<T>.new(request.alphabet, request.beginning, length), kept = List<List<T>>()
+  loop {
+    invariant cursor.string.size == length and is_fit_so_far(code, request, limit, cursor, kept)
+    decreases distance_to_end(request.alphabet, cursor.string)
+
+    spec string = cursor.string
+    clash = match limit {
+      :bounded(most) => clash_size(code.trie, unsafe_starts, cursor.string, most, edit effort)
+      :unbounded => none
+    }
+
+    if clash is none and can_add(code, kept, cursor.string, limit, edit effort) {
+      kept.push(cursor.string)
+      if kept.size == request.count { return kept }
+    }
+
+    _ = try cursor.skip(clash else length)
+    proof moves_on(request.alphabet, kept, string, cursor.string)
+  }
+}
+
+// A string clashes if it has an unsafe start, or begins with a word and then as much of another as
+// the limit allows, since a decoder couldn't tell it from those two in time. Returns the size of
+// that part, since no other string that begins with it is safe either.
+fn clash_size<T: Key + Copy + Owned>(
+  trie: Trie<T>,
+  unsafe_starts: Set<[T]>,
+  string: [T],
+  most: Size,
+  edit effort: Effort,
+) -> Size? fails OutOfEffort {
+  proved require are_unsafe_starts(trie.words(), :bounded(most), unsafe_starts)
+  proved require trie.words().size < Size.largest()
+  claim effort.steps_left <= old effort.steps_left
+  claim if succeeds and result is some(size) {
+    rules_out(trie.words(), :bounded(most), string, size)
+  }
+
+  if most <= string.size and unsafe_starts.has(string[..most]) {
+    effort.spend(steps_per_lookup * most)
+    return most
+  }
+
+  var node = root
+  for at, symbol in string {
+    invariant trie.has_node(node) and trie.prefix(node) == string[..at]
+
+    effort.spend(steps_per_lookup)
+    node = trie.child(node, symbol) else return none
+    end = at + 1 + most
+    if trie.word_at(node) is not none and end <= string.size {
+      matching = trie.matching_size(string[at + 1..end])
+      effort.spend(steps_per_lookup * matching)
+      if matching == most {
+        prove every word: List<T> {
+          if string[..end].is_prefix_of(word) {
+            not is_enough_lookahead(trie.words() + [word], most)
+          }
+        } by {
+          clash_is_unsafe(trie.words(), word, at + 1, most)
+        }
+
+        return end
+      }
+    }
+  }
+
+  none
+}
+
+// Returns whether the code is still sound and within the limit, with the kept words and this one.
+fn can_add<T: Key + Copy + Owned>(
+  code: Code<T>,
+  kept: [List<T>],
+  word: List<T>,
+  limit: Lookahead,
+  edit effort: Effort,
+) -> Bool fails OutOfEffort {
+  claim effort.steps_left <= old effort.steps_left
+  claim if succeeds { result == limit.allows(code.words + kept + [word]) }
+
+  // A check prices each word as if the tree had most of its nodes, and it may have none of these.
+  effort.spend(steps_per_branch(word.size))
+  var table = copy code.words
+  table.extend(kept)
+  table.push(word)
+  verdict = check_paying(table, steps => {
+    invariant effort.steps_left <= old effort.steps_left
+
+    effort.spend(steps)
+  })
+
+  :sound(grown) = verdict else return false
+  proof allowed_if_within(grown.words, grown.lookahead, limit)
+  grown.lookahead.is_within(limit)
+}
