@@ -12,10 +12,14 @@ import ./prefix_search
 import ./proofs/first_fit { has_no_word_at, is_fit, is_fit_so_far, moves_on, rules_out }
 import ./request { Request, SuggestError, has_no_word_below, is_true_failure, would_do }
 import ./terms/codes { Message, are_rivals, begins_word, is_enough_lookahead, is_word }
-import ./trie { Trie, overlap, root }
+import ./trie { overlap, root }
 import ./verdict { Code, check_paying }
 
 part proofs/general_search
+
+// A lookahead that the grown code mustn't exceed, and some ways that a new word therefore can't
+// start.
+type Limit<T: Key + Copy + Owned> { lookahead: Lookahead, unsafe_starts: Set<[T]> }
 
 // Returns the words of the first length, from `shortest` up, that has enough.
 internal fn find_words<T: Key + Copy + Owned>(
@@ -35,8 +39,8 @@ internal fn find_words<T: Key + Copy + Owned>(
 
   proof allowed_if_within(code.words, code.lookahead, limit)
   with_beginning = shortest_with_enough_strings(request) else fail :none_fits
-  present = continuations(code, code.lookahead)
-  looser = if limit != code.lookahead { continuations(code, limit) } else { Set<[T]>() }
+  present = Limit<T>.new(code, code.lookahead)
+  looser = if limit != code.lookahead { Limit<T>.new(code, limit) } else { none }
   var effort = Effort { steps_left: request.effort }
   for length in max(shortest, with_beginning)..request.longest + 1 {
     invariant has_no_word_below(code, request, length)
@@ -47,7 +51,7 @@ internal fn find_words<T: Key + Copy + Owned>(
       found = if code.lookahead == :bounded(0) {
         prefix_search.first_fit(code, request, length, edit effort)
       } else {
-        first_fit(code, request, length, code.lookahead, present, edit effort)
+        first_fit(code, request, length, present, edit effort)
       }
 
       if found is some(words) {
@@ -55,8 +59,8 @@ internal fn find_words<T: Key + Copy + Owned>(
         return words
       }
 
-      if limit != code.lookahead
-          and first_fit(code, request, length, limit, looser, edit effort) is some(words) {
+      if looser is some(requested)
+          and first_fit(code, request, length, requested, edit effort) is some(words) {
         return words
       }
     } catch _ {
@@ -81,29 +85,29 @@ fn shortest_with_enough_strings<T: Key + Copy + Owned>(request: Request<T>) -> S
   beginning.size + try whole_room.shortest_fit(count, longest - beginning.size)
 }
 
-// Returns each way that a word goes on from a shorter one, for as many symbols as the limit allows.
-// A new word can't start like that, or a decoder couldn't tell in time whether it followed the
-// shorter word. This takes no effort, since it's done once, and is only part of a check's work.
-fn continuations<T: Key + Copy + Owned>(code: Code<T>, limit: Lookahead) -> Set<[T]> {
-  proved require code.lookahead.is_within(limit)
-  claim are_unsafe_starts(code.words, limit, result)
+// The unsafe starts are each way that a word goes on from a shorter one, for as many symbols as the
+// lookahead. If a new word started like that, a decoder couldn't tell in time whether it followed
+// the shorter word. This takes no effort, since it's done once, and is only part of a check's work.
+fn Limit.new(code: Code<T>, lookahead: Lookahead) -> Limit<T> {
+  proved require code.lookahead.is_within(lookahead)
+  claim result.lookahead == lookahead, result.is_for(code)
 
-  var found = Set<[T]>()
-  :bounded(most) = limit else return found
-  if code.lookahead == :bounded(0) { return found }  // No word begins another.
+  var limit = Limit<T> { lookahead, unsafe_starts: Set() }
+  :bounded(most) = lookahead else return limit
+  if code.lookahead == :bounded(0) { return limit }  // No word begins another.
   for at, word in code.words {
-    invariant are_unsafe_starts(code.words, limit, found)
+    invariant limit.lookahead == lookahead and limit.is_for(code)
 
     for other in code.trie.overlapping_words(word) {
-      invariant are_unsafe_starts(code.words, limit, found)
+      invariant limit.lookahead == lookahead and limit.is_for(code)
 
       if code.words[other].size < word.size + most { continue }
       proof continuation_is_unsafe(code.words, at, other, most)
-      found.add(code.words[other][word.size..word.size + most])
+      limit.unsafe_starts.add(code.words[other][word.size..word.size + most])
     }
   }
 
-  found
+  limit
 }
 
 // Keeps each string of this length that's safe with those kept so far, until there are enough.
@@ -111,31 +115,29 @@ fn first_fit<T: Key + Copy + Owned>(
   code: Code<T>,
   request: Request<T>,
   length: Size,
-  limit: Lookahead,
-  unsafe_starts: Set<[T]>,
+  limit: Limit<T>,
   edit effort: Effort,
 ) -> List<List<T>>? fails OutOfEffort {
   proved require request.has_good_alphabet(code.words), request.count > 0
   proved require max(request.beginning.size, 1) <= length <= request.longest
-  proved require code.lookahead.is_within(limit),
-    are_unsafe_starts(code.words, limit, unsafe_starts)
-  claim if succeeds and result is some(words) { is_fit(code, request, limit, length, words) }
-  claim if succeeds and result is none { has_no_word_at(code, request, limit, length) }
+  proved require limit.is_for(code)
+  claim if succeeds and result is some(words) {
+    is_fit(code, request, limit.lookahead, length, words)
+  }
 
-  proof allowed_if_within(code.words, code.lookahead, limit)
+  claim if succeeds and result is none { has_no_word_at(code, request, limit.lookahead, length) }
+
+  proof allowed_if_within(code.words, code.lookahead, limit.lookahead)
   effort.spend(steps_per_branch(length))
   var cursor = Cursor<T>.new(request.alphabet, request.beginning, length), kept = List<List<T>>()
   loop {
-    invariant cursor.string.size == length and is_fit_so_far(code, request, limit, cursor, kept)
+    invariant cursor.string.size == length
+      and is_fit_so_far(code, request, limit.lookahead, cursor, kept)
     decreases distance_to_end(request.alphabet, cursor.string)
 
     spec string = cursor.string
-    clash = match limit {
-      :bounded(most) => clash_size(code.trie, unsafe_starts, cursor.string, most, edit effort)
-      :unbounded => none
-    }
-
-    if clash is none and can_add(code, kept, cursor.string, limit, edit effort) {
+    clash = clash_size(code, limit, cursor.string, edit effort)
+    if clash is none and can_add(code, kept, cursor.string, limit.lookahead, edit effort) {
       kept.push(cursor.string)
       if kept.size == request.count { return kept }
     }
@@ -145,45 +147,41 @@ fn first_fit<T: Key + Copy + Owned>(
   }
 }
 
-// A string clashes if it has an unsafe start, or begins with a word and then as much of another as
-// the limit allows, since a decoder couldn't tell it from those two in time. Returns the size of
-// that part, since no other string that begins with it is safe either.
+// Returns how many of a string's first symbols rule it out, by being an unsafe start, or a word and
+// then as much of another as the limit allows. A decoder couldn't tell it from those two in time.
 fn clash_size<T: Key + Copy + Owned>(
-  trie: Trie<T>,
-  unsafe_starts: Set<[T]>,
+  code: Code<T>,
+  limit: Limit<T>,
   string: [T],
-  most: Size,
   edit effort: Effort,
 ) -> Size? fails OutOfEffort {
-  proved require are_unsafe_starts(trie.words(), :bounded(most), unsafe_starts)
-  proved require trie.words().size < Size.largest()
+  proved require limit.is_for(code), code.words.size < Size.largest()
   claim effort.steps_left <= old effort.steps_left
   claim if succeeds and result is some(size) {
-    rules_out(trie.words(), :bounded(most), string, size)
+    rules_out(code.words, limit.lookahead, string, size)
   }
 
-  if most <= string.size and unsafe_starts.has(string[..most]) {
+  :bounded(most) = limit.lookahead else return none
+  if most <= string.size and limit.unsafe_starts.has(string[..most]) {
     effort.spend(steps_per_lookup * most)
     return most
   }
 
   var node = root
   for at, symbol in string {
-    invariant trie.has_node(node) and trie.prefix(node) == string[..at]
+    invariant code.trie.has_node(node) and code.trie.prefix(node) == string[..at]
 
     effort.spend(steps_per_lookup)
-    node = trie.child(node, symbol) else return none
+    node = code.trie.child(node, symbol) else return none
     end = at + 1 + most
-    if trie.word_at(node) is not none and end <= string.size {
-      matching = trie.matching_size(string[at + 1..end])
+    if code.trie.word_at(node) is not none and end <= string.size {
+      matching = code.trie.matching_size(string[at + 1..end])
       effort.spend(steps_per_lookup * matching)
       if matching == most {
         prove every word: List<T> {
-          if string[..end].is_prefix_of(word) {
-            not is_enough_lookahead(trie.words() + [word], most)
-          }
+          if string[..end].is_prefix_of(word) { not is_enough_lookahead(code.words + [word], most) }
         } by {
-          clash_is_unsafe(trie.words(), word, at + 1, most)
+          clash_is_unsafe(code.words, word, at + 1, most)
         }
 
         return end
@@ -210,13 +208,7 @@ fn can_add<T: Key + Copy + Owned>(
   var table = copy code.words
   table.extend(kept)
   table.push(word)
-  verdict = check_paying(table, steps => {
-    invariant effort.steps_left <= old effort.steps_left
-
-    effort.spend(steps)
-  })
-
-  :sound(grown) = verdict else return false
+  :sound(grown) = check_paying(table, steps => effort.spend(steps)) else return false
   proof allowed_if_within(grown.words, grown.lookahead, limit)
   grown.lookahead.is_within(limit)
 }

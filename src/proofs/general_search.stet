@@ -29,12 +29,10 @@ spec fn is_unsafe_start<T: Key + Copy + Owned>(
   }
 }
 
-spec fn are_unsafe_starts<T: Key + Copy + Owned>(
-  words: [List<T>],
-  limit: Lookahead,
-  starts: Set<[T]>,
-) -> Bool {
-  every start in starts { is_unsafe_start(words, limit, start) }
+// Whether the code is within this limit, and each of its unsafe starts really is unsafe.
+spec fn Limit.is_for(self, code: Code<T>) -> Bool {
+  code.lookahead.is_within(@lookahead)
+    and every start in @unsafe_starts { is_unsafe_start(code.words, @lookahead, start) }
 }
 
 // A word that starts as a longer word goes on makes the shorter one its rival for too long.
