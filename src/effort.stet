@@ -2,7 +2,8 @@
 // the same point on any machine. The prices keep a step to a few nanoseconds, whichever kind of
 // work a request is mostly made of. bench/ times each kind.
 
-pub data Effort { steps_left: Size }
+pub type Effort { pub readonly steps_left: Size }
+  claim every method { @steps_left <= old @steps_left }
 
 pub data OutOfEffort {}
 
@@ -25,6 +26,12 @@ pub fn steps_per_branch(size: Size) -> Int { steps_per_node * size }
 // What it takes to give a prefix code a new word. There may be millions of them to copy, and to
 // check together at the end.
 pub fn steps_per_new_word(size: Size) -> Int { 5 * steps_per_word(size) }
+
+pub fn Effort.new(steps: Size) -> Effort {
+  claim result.steps_left == steps
+
+  Effort { steps_left: steps }
+}
 
 pub fn Effort.spend(edit self, steps: Int) fails OutOfEffort {
   require steps >= 0

@@ -41,7 +41,7 @@ internal fn find_words<T: Key + Copy + Owned>(
   with_beginning = shortest_with_enough_strings(request) else fail :none_fits
   present = Limit<T>.new(code, code.lookahead)
   looser = if limit != code.lookahead { Limit<T>.new(code, limit) } else { none }
-  var effort = Effort { steps_left: request.effort }
+  var effort = Effort.new(request.effort)
   for length in max(shortest, with_beginning)..request.longest + 1 {
     invariant has_no_word_below(code, request, length)
 
@@ -156,7 +156,6 @@ fn clash_size<T: Key + Copy + Owned>(
   edit effort: Effort,
 ) -> Size? fails OutOfEffort {
   proved require limit.is_for(code), code.words.size < Size.largest()
-  claim effort.steps_left <= old effort.steps_left
   claim if succeeds and result is some(size) {
     rules_out(code.words, limit.lookahead, string, size)
   }
@@ -200,7 +199,6 @@ fn can_add<T: Key + Copy + Owned>(
   limit: Lookahead,
   edit effort: Effort,
 ) -> Bool fails OutOfEffort {
-  claim effort.steps_left <= old effort.steps_left
   claim if succeeds { result == limit.allows(code.words + kept + [word]) }
 
   // A check prices each word as if the tree had most of its nodes, and it may have none of these.

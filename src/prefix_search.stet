@@ -41,7 +41,7 @@ internal fn find_words<T: Key + Copy + Owned>(
 
     // The lengths that fall short needn't share an effort. They're few, since each has room for at
     // least twice as many strings as the last, and a longer word can only block one of them.
-    var effort = Effort { steps_left: request.effort }
+    var effort = Effort.new(request.effort)
     found = first_fit(code, request, length, edit effort) catch _ { fail :gave_up(length) }
     if found is some(words) { return words }
   }

@@ -1,7 +1,7 @@
 import ./effort { Effort, OutOfEffort }
 
 fn check_within(words: [List<Bool>], steps_left: Size) -> Verdict<Bool> {
-  var effort = Effort { steps_left }
+  var effort = Effort.new(steps_left)
   check_paying(words, steps => effort.spend(steps))
 }
 
