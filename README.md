@@ -184,7 +184,7 @@ The terms that the claims use are in src/terms/, and the rules that take several
 - They assume that memory doesn't run out, and don't say how long a call takes. A symbol of a recursive type could be nested deeply enough to use up the stack.
 - They're made for sample types of symbol, and not for all types at once, though the code only copies, compares and hashes symbols. The room is proved for bytes and characters. The rest is proved for the three types in proved.stet, which between them hold numbers, texts, lists, optionals, cases and `()`. If your program has any claim of its own, your first release repeats some of the proofs for your type, which can take a minute.
 - `encode` and `encode_padded` check at run time that each word number is in the table, and panic if one isn't.
-- `stet add` doesn't read proofs, so it reports 2 calls of `panic`, 46 unproved guards and 8 loops that may not terminate. The two panics are the overflow and the divisor's check, and the claims rule out the rest. For the same reason, a program that says `must terminate` can't use the package, but your function that calls `check` can `claim terminates`. A program that says `must not panic` can't use it either, but one that says `must only panic explicitly` can.
+- `stet add` doesn't read proofs, so it reports 2 calls of `panic`, 47 unproved guards and 9 loops that may not terminate. The two panics are the overflow and the divisor's check, and the claims rule out the rest. For the same reason, a program that says `must terminate` can't use the package, but your function that calls `check` can `claim terminates`. A program that says `must not panic` can't use it either, but one that says `must only panic explicitly` can.
 
 ## What's only tested
 - The room is in lowest terms, and an alphabet is refused exactly if it's too small. That `room`, `max_new_words` and `suggest`'s measuring of the room end, and that the big numbers under them don't panic, is only tested too.
