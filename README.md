@@ -1,61 +1,81 @@
 # codewords
 
-A Stet package that decides whether a table of codewords can always be decoded in one way. If it can't, you get a shortest ambiguous string and two readings of it. If it can, you get a streaming decoder and the lookahead that it needs, and can pad messages to whole blocks or ask for new words that are safe to add. It follows the words' leftover endings, by the Sardinas-Patterson method.
+A code is a table of words, such as 0, 01, 10, and a message is sent by joining some of them. If one word begins another, two messages may turn out to be the same string. This Stet package decides whether that can happen. If it can, the table is *ambiguous*, and you get a shortest string that has two readings. If it can't, the code is *sound*, and you get a decoder for it. The package follows the words' leftover endings, by the Sardinas-Patterson method.
 
-Add it to your project with `stet add PATH/TO/THIS/FOLDER local/codewords`, and then:
+You can also [decode a stream](#streams-and-lookahead), [pad messages](#padding) to whole blocks, measure the [room](#room) that a table leaves, and ask for [new words](#new-words) that are safe to add. The verdict and the decoder are [proved](#whats-proved) right, and some details are [only tested](#whats-only-tested). If your input comes from outside, read [which sizes need a limit](#sizes-that-need-a-limit).
+
+## Checking a table
+Add the package to your project with `stet add PATH/TO/THIS/FOLDER local/codewords`. Put this in src/main.stet, and run it with `stet run src/main.stet`.
+
+```stet
+import local/codewords
+
+fn report(texts: [Str]) {
+  match codewords.check(codewords.from_texts(texts)) {
+    :ambiguous(found) => Console.print("{found.symbols} is both {found.first} and {found.second}")
+    :sound(code) => Console.print("sound, and 0010 is {code.decode("0010".char_list())}")
+  }
+}
+
+fn main() {
+  report(["0", "01", "10"])
+  report(["0", "01"])
+}
+```
+
+```text
+['0', '1', '0'] is both [0, 2] and [1, 0]
+sound, and 0010 is [0, 1, 0]
+```
+
+Results refer to a word by its position in the table, starting at 0. So the first table is ambiguous because 010 is both 0 10 and 01 0, and in the second, 0010 can only be 0 01 0. demo/main.stet is a longer example.
+
+A word is a `List<T>`, where T is any type that can be a Map's key and doesn't borrow: bits, bytes, characters, texts (as `Text`, not `Str`), or your own variants and records.
+
+| Call | What it does |
+|-|-|
+| `from_texts(texts)` | Makes a table whose symbols are characters. |
+| `check(words)` | Returns `:sound(code)` or `:ambiguous(found)`. A table with a repeated or empty word is ambiguous. |
+| `encode(words, message)` | Returns the string that a sequence of words spells. |
+| `code.decode(symbols)` | Decodes a whole message. It fails with a `DecodeError` if no words spell the string. |
+
+## Streams and lookahead
+A decoder reads a symbol at a time. It releases a word as soon as that's complete and no continuation could change it.
 
 ```stet
 import local/codewords
 
 fn main() {
-  words = codewords.from_texts(["0", "01"])
-  match codewords.check(words) {
-    :ambiguous(found) => Console.print("{found.symbols} is both {found.first} and {found.second}")
-    :sound(code) => {
-      Console.print("lookahead: {code.lookahead}")       // lookahead: 1 symbol
-      Console.print("room: {codewords.room(words, 2)}")  // room: 1/4
+  :sound(code) = codewords.check(codewords.from_texts(["0", "01"])) else return
+  Console.print("lookahead: {code.lookahead}")
 
-      var decoder = code.decoder()
-      for symbol in "0010".chars {
-        decoder.push(symbol)
-        for word in decoder.take_words() { Console.print("word {word}") }  // word 0, word 1
-      }
-
-      // The last 0 might have been the start of 01, so it's held until the end.
-      for word in decoder.finish() { Console.print("word {word}") }  // word 0
-
-      request = codewords.Request { alphabet: ['0', '1'], count: 1, longest: 8 }
-      grown = codewords.suggest(code, request)
-      Console.print("safe to add: {grown.words}")  // safe to add: [['0', '1', '1']]
-    }
+  var decoder = code.decoder()
+  for symbol in "0010".chars {
+    decoder.push(symbol)
+    for word in decoder.take_words() { Console.print("word {word}") }
   }
+
+  // The last 0 might have been the start of 01, so it's held until the end.
+  for word in decoder.finish() { Console.print("word {word}") }
 }
 ```
 
-Add the word `"10"`, and it prints `['0', '1', '0'] is both [0, 2] and [1, 0]` instead. demo/main.stet is a longer example.
-
-A word is a `List<T>`, where T is any type that can be a Map's key and doesn't borrow: bits, bytes, characters, texts (as `Text`, not `Str`), or your own variants and records. Results refer to a word by its position in the table, starting at 0.
+```text
+lookahead: 1 symbol
+word 0
+word 1
+word 0
+```
 
 | Call | What it does |
 |-|-|
-| `check(words)` | Returns `:sound(code)` or `:ambiguous(found)`. A table with a repeated or empty word is ambiguous. |
-| `room(words, alphabet_size)` | Returns the room that's left for more words. It fails if the table uses more symbols than that. |
-| `suggest(code, request)` | Returns new words that are safe to add, and the grown code. |
-| `encode(words, message)` | Returns the string that a sequence of words spells. |
-| `encode_padded(code, message, padding)` | Returns that string, filled out to whole blocks. |
-| `decode_padded(code, symbols, padding)` | Decodes a whole padded string, without its fill. |
-| `is_safe_padding(code, padding)` | Returns whether `encode_padded` accepts every message. |
-| `from_texts(texts)` | Makes a table whose symbols are characters. |
-| `code.lookahead` | Is `:bounded(symbols)` or `:unbounded`. |
-| `code.decode(symbols)` | Decodes a whole message. |
 | `code.decoder()` | Starts decoding a stream. |
 | `decoder.push(symbol)`, `push_all(symbols)` | Reads symbols. It fails with `:unexpected_symbol(position)` at the first that no message could have there, and keeps those before it. |
-| `decoder.take_words()` | Returns the newly released words. A word is released as soon as it's complete and no continuation could change it. |
+| `decoder.take_words()` | Returns the newly released words. |
 | `decoder.held_symbols()` | Counts the symbols read since the end of the last released word. |
 | `decoder.finish()` | Ends the message, returns its remaining words and starts a new one. It fails with `:unexpected_end(position)` in the middle of a word. |
 
-## Lookahead
-This is the most symbols past the end of a word that the decoder may need before it releases that word.
+`code.lookahead` is the most symbols past the end of a word that the decoder may need before it releases that word. It's `:bounded(symbols)` or `:unbounded`. A code in which no word begins another is a *prefix code*, and needs none.
 
 | Code | Lookahead | Why |
 |-|-|-|
@@ -66,7 +86,7 @@ This is the most symbols past the end of a word that the decoder may need before
 With no bound, a decoder's memory grows for as long as a stream stays in doubt. If you don't trust the sender, give up when `held_symbols()` passes a limit of your own.
 
 ## Padding
-To store messages in whole bytes or records, give a `Padding`: a `block_size` in symbols, and a `fill` symbol, which your table may or may not use. `encode_padded` adds the fewest fill symbols that make whole blocks, so the empty message stays empty. `decode_padded` takes them off, even if the last word ends in the same symbol.
+To store messages in whole bytes or records, give a `Padding`: a `block_size` in symbols, and a `fill` symbol, which your table may or may not use. `encode_padded(code, message, padding)` adds the fewest fill symbols that make whole blocks, so the empty message stays empty. `decode_padded(code, symbols, padding)` decodes a whole padded string and takes them off, even if the last word ends in the same symbol.
 
 ```stet
 import local/codewords
@@ -81,12 +101,19 @@ fn main() {
   }
 
   symbols = codewords.encode_padded(code, [0, 2], padding)
-  Console.print(symbols.map(symbol => "{symbol}").join(""))           // 00011111
-  Console.print("{codewords.decode_padded(code, symbols, padding)}")  // [0, 2]
+  Console.print(symbols.map(symbol => "{symbol}").join(""))
+  Console.print("{codewords.decode_padded(code, symbols, padding)}")
 }
 ```
 
-**A sound code doesn't make every fill safe, so ask first.** With 0, 10, 11, blocks of 4 and the fill 1, word 0 alone and words 0, 2 would both be stored as 0111, so both are refused. A message that needs no fill can be refused too, if its ending looks like fill. `is_safe_padding` returns true exactly if no two different messages, however long, are padded to the same string. That always holds for a fill that no word ends in, or in a prefix code where no word is all fill, such as JPEG's with the fill 1. Otherwise it can depend on the block size: for 0, 10, 11, the fill 1 is safe with blocks of 1 or 2, and with no others.
+```text
+00011111
+[0, 2]
+```
+
+**A sound code doesn't make every fill safe, so ask first.** With 0, 10, 11, blocks of 4 and the fill 1, word 0 alone and words 0, 2 would both be stored as 0111, so both are refused. A message that needs no fill can be refused too, if its ending looks like fill. If a word is all fill, most messages may be refused, and a full prefix code, such as a Huffman code, has such a word for each of its symbols.
+
+`is_safe_padding(code, padding)` returns true exactly if no two different messages, however long, are padded to the same string, so that `encode_padded` accepts them all. That always holds for a fill that no word ends in, or in a prefix code where no word is all fill, such as JPEG's with the fill 1. Otherwise it can depend on the block size: for 0, 10, 11, the fill 1 is safe with blocks of 1 or 2, and with no others. Ask again after you add words, since a new one can make a safe padding unsafe.
 
 The first of these failures that applies is given. The third is a `DecodeError`, and the others are a `PaddingError`. Each prints as a sentence.
 
@@ -100,10 +127,31 @@ The first of these failures that applies is given. The third is a `DecodeError`,
 With an unsafe padding, just the strings with two readings are refused, and the messages that are padded to them. The others still work, whether or not you asked first.
 
 ## Room
-With an alphabet of k symbols, a word of n symbols takes 1/k^n of the room, and a sound code never takes more than all of it (the Kraft-McMillan inequality). A `Room` is what's left, as an exact `numerator` and `denominator`. If it `is_full()`, no word can be added. If it `is_overfull()`, no words of those lengths are sound. `max_new_words(length)` is an upper limit, since a word that fits the room can still clash with the others, so `check` the new table, or let `suggest` choose. If there's room, that number has about `length` digits, so limit a length that comes from outside.
+With an alphabet of k symbols, a word of n symbols takes 1/k^n of the room, and a sound code never takes more than all of it (the Kraft-McMillan inequality). `room(words, alphabet_size)` returns a `Room`, which is what's left, as an exact `numerator` and `denominator`. It fails if the table uses more symbols than `alphabet_size`.
+
+If the room `is_full()`, no word can be added. If it `is_overfull()`, no words of those lengths are sound. `max_new_words(length)` is an upper limit, since a word that fits the room can still clash with the others. So `check` the new table, or let `suggest` choose.
 
 ## New words
 `suggest(code, request)` returns the new `words` and the grown `code`, which is ready to decode. Its table is your words, with their numbers unchanged, and then the new ones.
+
+```stet
+import local/codewords
+
+fn main() {
+  words = codewords.from_texts(["0", "01"])
+  :sound(code) = codewords.check(words) else return
+  Console.print("room: {codewords.room(words, 2)}")
+
+  request = codewords.Request { alphabet: ['0', '1'], count: 1, longest: 8 }
+  grown = codewords.suggest(code, request)
+  Console.print("safe to add: {grown.words}")
+}
+```
+
+```text
+room: 1/4
+safe to add: [['0', '1', '1']]
+```
 
 | In a `Request` | What it is |
 |-|-|
@@ -115,7 +163,7 @@ With an alphabet of k symbols, a word of n symbols takes 1/k^n of the room, and 
 
 The new words all have one length, and lengths are tried from the shortest up. At each, the search goes through the strings in dictionary order by your alphabet, and keeps each that's safe with those kept so far and needs no more than the code's present lookahead. If that falls short and your limit is looser, it starts that length afresh under your limit. So 0, 01 gets 011, but with no limit it gets the shorter 11.
 
-For one word, no shorter one would do. For several, this is a first fit, and a cleverer choice might be shorter, or might fit where this finds too few.
+For one word, no shorter one would do. For several, this is a first fit, and a cleverer choice might be shorter, or might fit where this finds too few. Even the alphabet's order can decide that: with no lookahead limit, 100, 110 gets three words of 2 symbols from the alphabet 1, 0, but not from 0, 1.
 
 A failure is a `SuggestError`, and the first of these that applies is given. A request for zero words can only fail in the first two ways.
 
@@ -127,21 +175,42 @@ A failure is a `SuggestError`, and the first of these that applies is given. A r
 | `:none_fits` | For one word, none up to `longest` fits. For several, the first fit fell short at every length. You never get a partial list. |
 | `:gave_up(length)` | The effort ran out at this length, and no shorter one gives enough. More effort may find words. |
 
-A failure prints as a sentence if its type of symbol can be printed. Effort is counted in steps and not time, so a request gets the same answer on any machine, and more effort never changes which words you get.
+A failure prints as a sentence if its type of symbol can be printed.
+
+### Effort
+Effort is counted in steps and not time, so a request gets the same answer on any machine, and more effort never changes which words you get. A full table, and a length with too little room for your count, take no effort, so they're settled even with an effort of 0.
+
+**With a limit of 0,** which is what a prefix code has unless you give another, each length that's tried gets the whole effort. It pays a price that grows with the length, even if it has no word, and then for each word that it keeps. So a very low effort can give up at a length that has no word. The strings that the table rules out cost nothing, so the default is enough for 1,000 new words of 10,000 symbols, or a million of 20, whatever the table, alphabet and beginning.
+
+**With any other limit, or none,** all of the lengths share the effort, and the search may have to check the table again for each string. Under a limit, it skips many that would break it.
 
 ## Speed
-A table of 100,000 short words is checked in about a second, and typical codes decode at 9 to 40 million symbols a second (bench/main.stet). A check's time can grow with the square of each word's length, so one repetitive word of 20,000 symbols takes 6 seconds, a random one of 100,000 can take 9, and 1,000 repetitive words of 1,000 symbols take 12. If you don't trust a table, limit its size first. Each symbol costs the decoder a step for each rival reading, and there are never more of those than the longest word has symbols.
+These times are for optimized builds. The programs in bench/ measure most of them.
 
-`decode_padded` takes about as long as `decode`, and a quick look at each fill symbol. A million JPEG words in blocks of 65,536 take under 0.2 seconds (bench/padding.stet). It copies its decoder once, so a message that stays in doubt to its end takes twice the memory and half as long again. `encode_padded` decodes its string to see that it has one reading, so it takes that long too. It builds the fill in memory, so limit a block size that comes from outside. `is_safe_padding` takes no longer than about a check of the table, however large the block.
+### What's fast
+| Job | Time |
+|-|-|
+| Checking a table of 100,000 short words | About a second. |
+| Decoding a typical code | 9 to 40 million symbols a second. |
+| `decode_padded`, whatever the block size | About as long as `decode`, and a quick look at each fill symbol. A million JPEG words in blocks of 65,536 take under 0.2 seconds. |
+| `encode_padded` | As long as `decode_padded`, since it decodes its string to see that it has one reading. |
+| `is_safe_padding`, however large the block | No longer than about a check of the table. |
+| `suggest` with a limit of 0, once the room is measured | Up to about twice as long as a check of the grown table. That's under a millisecond for 1,000 words over 256 symbols, and about a second after words of up to 5,000 symbols. |
+| `suggest` under a code's own lookahead | 0, 01 gets 1,000 words in about a second. The first 64 words of 0, 01, 011 and so on get their next in milliseconds. |
 
-**`room` can be slow for very long words.** Its time can grow with the square of the longest word's length, and with the alphabet's size. Twenty words of up to 300,000 symbols take up to 5 seconds for an alphabet of 256, and 20 to 25 for one of 1,114,112. `suggest` pays the same cost before it searches, and with a limit of 0 it can pay it twice. No effort limits that, so if you don't trust a table, limit its words' lengths first.
+### Sizes that need a limit
+The package sets no limit on these, so set your own on any that comes from outside.
 
-`suggest` spends no effort on a full table, or on a length with too little room. Once the room is measured, a prefix code with a limit of 0 takes up to about twice as long to grow as the grown table takes to check: under a millisecond for 1,000 words over 256 symbols, and about a second after words of up to 5,000 symbols. It spends effort only on the words that it returns, so the default is enough for 1,000 new words of 10,000 symbols, or a million of 20, whatever the table, alphabet and beginning (bench/prefix_codes.stet).
-
-Other searches may have to check the table again for each string. Under a lookahead limit, they skip many that would break it. So 0, 01 gets 1,000 words in about a second, and the first 64 words of 0, 01, 011 and so on get their next in milliseconds. With the default effort and a few hundred short words, the slowest requests that were found take under 4 seconds and 700 MB in an optimized build, with bytes as symbols (bench/suggest.stet). With short texts, they take up to 6 seconds and more memory, and with a beginning of thousands of symbols, up to 10. Time and memory can grow in proportion to the effort, and a step takes longer if the symbols are large. However low the effort, a request can take about as long as a check of the table, as well as measuring its room.
+- **The size of a table that you check.** The time can grow with the square of each word's length. One repetitive word of 20,000 symbols takes 6 seconds, a random one of 100,000 can take 9, and 1,000 repetitive words of 1,000 symbols take 12.
+- **The length of its words, for `room` and `suggest`.** The room's time can grow with the square of the longest word's length, and with the alphabet's size. Twenty words of up to 300,000 symbols take up to 5 seconds for an alphabet of 256, and 20 to 25 for one of 1,114,112. `suggest` pays the same before it searches, and with a limit of 0 it can pay it twice. No effort limits that, and however low the effort, a request can also take about as long as a check of the table.
+- **The length of its words, for decoding.** Each symbol costs a step for each rival reading, and there are never more of those than the longest word has symbols.
+- **How long a stream stays in doubt.** With no bound on lookahead, a decoder's memory grows for that long, so watch `held_symbols()`. `decode_padded` copies its decoder once, so a message that stays in doubt to its end takes twice the memory and half as long again.
+- **A block size.** `encode_padded` builds the fill in memory.
+- **The length that you give `max_new_words`.** If there's room, the answer has about that many digits.
+- **A request's effort.** Time and memory can grow in proportion to it, and a step takes longer if the symbols are large. With the default effort and a few hundred short words, the slowest requests that were found take under 4 seconds and 700 MB, with bytes as symbols. With short texts they take up to 6 seconds and more memory, and with a beginning of thousands of symbols, up to 10.
 
 ## What's proved
-The terms that the claims use are in src/terms/, and the rules that take several calls are in proved.stet.
+The claims are on the functions in codewords.stet and on the methods of the types that it names, and those that take several calls are in proved.stet. The terms that they use are all defined in src/terms/.
 
 **The verdict**
 - If a code is called sound, no two different messages spell the same string.
@@ -193,4 +262,12 @@ The terms that the claims use are in src/terms/, and the rules that take several
 - That an `:ambiguous_fill`'s positions are the first two, and that the two kinds of fill that are named under Padding are always safe.
 - Which of an ambiguity's readings comes `first`, what `from_texts` makes, and how results and errors are printed.
 
-In case a claim says the wrong thing, the verdict, the lookahead and the decoder are also compared with a model that keeps every reading. That covers all binary tables of up to three words of up to four symbols, small random tables, and tables of up to 400 words over as many as 256 symbols. Suggestions are compared with a model that tries every string, for those binary tables and for small random requests, and with the known answers for codes like 0, 01, 011. Padding is compared with a model that pads every reading, for those tables and for random messages, whole or damaged. Its safety is compared with a model that fills out every message, for those tables and small random ones. test/large_requests.sh and test/large_prefix_codes.sh run the largest requests, test/large_blocks.sh pads long messages and large blocks, test/plain_release.sh releases the examples above in a new project, and slow/user_release.sh releases a program that has a claim and thirteen types of symbol.
+In case a claim says the wrong thing, the answers are also compared with the plain model in tests/model.tests. Each comparison covers all binary tables of up to three words of up to four symbols, and more:
+- The verdict, the lookahead and the decoder are compared with a model that keeps every reading, on small random tables too, and on tables of up to 400 words over as many as 256 symbols.
+- Suggestions are compared with a model that tries every string, on small random requests too. They're also compared with the known answers for codes like 0, 01, 011.
+- Padding is compared with a model that pads every reading, on random messages too, whole or damaged. Its safety is compared with a model that fills out every message, on small random tables too.
+
+## Working on the package
+Run `stet prove --thorough` and then `stet test --thorough --scripts` before you commit. AGENTS.md says where things are, and NOTES.md lists the rules that must hold.
+
+test/large_requests.sh and test/large_prefix_codes.sh run the largest requests, and test/large_blocks.sh pads long messages and large blocks. test/plain_release.sh releases each example above in a new project, and compares what it prints. slow/user_release.sh, which you run by hand, releases a program that has a claim and thirteen types of symbol.

@@ -4,23 +4,24 @@
 . test/helpers.sh
 enter_user_project
 
-release_example() {
-  awk -v wanted="$1" '/^```/ { fences++; next } fences == 2 * wanted - 1' "$package/README.md" > src/main.stet
+# Prints the README's nth block of one kind.
+block() {
+  awk -v fence='```'"$1" -v wanted="$2" '
+    /^```/ { is_wanted = $0 == fence && ++seen == wanted; next }
+    is_wanted
+  ' "$package/README.md"
+}
+
+# Each example is followed by a block of text, which is what it prints.
+count=$(grep -c '^```stet$' "$package/README.md")
+for example in $(seq "$count"); do
+  block stet "$example" > src/main.stet
   stet release > report 2>&1 || { cat report; exit 1; }
   if grep '^Proved .* claim' report; then
     echo "a release that makes no claims had to prove the package's"
     exit 1
   fi
-}
 
-release_example 1
-test "$(out/main)" = "lookahead: 1 symbol
-room: 1/4
-word 0
-word 1
-word 0
-safe to add: [['0', '1', '1']]"
-
-release_example 2
-test "$(out/main)" = "00011111
-[0, 2]"
+  out/main > printed
+  block text "$example" | diff - printed
+done
