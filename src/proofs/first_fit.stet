@@ -80,6 +80,8 @@ pub proof fn moves_on<T: Key + Copy + Owned>(
   claim every word in kept { precedes(alphabet, word, after) }
 
   later_is_nearer_end(alphabet, before, after)
+
+  // Dictionary order is transitive, so no word can be kept twice.
   prove every word in kept { precedes(alphabet, word, after) } by {
     if word != before { precedes_in_turn(alphabet, word, before, after) }
   }
