@@ -49,7 +49,7 @@ pub spec fn has_no_word_below<T: Key + Copy + Owned>(
 }
 
 // Whether the effort is promised to be enough for words of this length, whatever the table.
-pub spec fn is_promised<T: Key + Copy + Owned>(
+spec fn is_promised<T: Key + Copy + Owned>(
   request: Request<T>,
   limit: Lookahead,
   length: Int,
